@@ -1,0 +1,35 @@
+// A slip is one dropped or extra bit. It's the only kind of damage that this package repairs.
+
+pub type SlipKind = dropped | extra
+
+// `at` indexes the bits as they were received. A dropped bit belongs just before that index, and an
+// extra bit is at it. Every place in a run of equal bits gives the same repair, so a decoder names
+// the first of them that's in the damaged block or marker.
+pub data Slip { kind: SlipKind, at: Size, bit: Bool }
+
+Slip is Shown {
+  fn text(self) -> Text {
+    match @kind {
+      :dropped => "dropped {Int(@bit)} before bit {@at}"
+      :extra => "extra {Int(@bit)} at bit {@at}"
+    }
+  }
+}
+
+// Whether this slip could have left these bits.
+pub fn Slip.is_possible_in(self, received: [Bool]) -> Bool {
+  match @kind {
+    :dropped => @at <= received.size
+    :extra => @at < received.size and received[@at] == @bit
+  }
+}
+
+// Returns the bits as they were before this slip.
+pub fn Slip.undo(self, received: [Bool]) -> List<Bool> {
+  require @is_possible_in(received)
+
+  match @kind {
+    :dropped => received[..@at] + [@bit] + received[@at..]
+    :extra => received[..@at] + received[@at + 1..]
+  }
+}
