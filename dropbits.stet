@@ -3,6 +3,19 @@
 pub module
 
 import ./src/bit_list
+import ./src/block
+import ./src/slip
+
+// Single blocks.
+pub type BlockCode = block.BlockCode
+pub type DecodedBlock = block.DecodedBlock
+pub type Slip = slip.Slip
+pub type SlipKind = slip.SlipKind
+
+// Failures.
+pub type CodeError = block.CodeError
+pub type WrongPayloadSize = block.WrongPayloadSize
+pub type Unrepairable = block.Unrepairable
 
 // Reads text such as "0110". Returns none if it has any other character.
 pub fn parse_bits(text: Str) -> List<Bool>? { bit_list.parse(text) }

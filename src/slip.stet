@@ -7,7 +7,7 @@ pub type SlipKind = dropped | extra
 // the first of them that's in the damaged block or marker.
 pub data Slip { kind: SlipKind, at: Size, bit: Bool }
 
-Slip is Shown {
+pub Slip is Shown {
   fn text(self) -> Text {
     match @kind {
       :dropped => "dropped {Int(@bit)} before bit {@at}"
@@ -31,5 +31,14 @@ pub fn Slip.undo(self, received: [Bool]) -> List<Bool> {
   match @kind {
     :dropped => received[..@at] + [@bit] + received[@at..]
     :extra => received[..@at] + received[@at + 1..]
+  }
+}
+
+// Returns one bit of what `undo` would return, without building the rest.
+pub fn Slip.original_bit(self, received: [Bool], at: Size) -> Bool {
+  if at < @at { return received[at] }
+  match @kind {
+    :dropped => if at == @at { @bit } else { received[at - 1] }
+    :extra => received[at + 1]
   }
 }

@@ -1,0 +1,161 @@
+// Encodes and repairs single blocks.
+//
+// Counting from 1, a block has its check bits at positions 1, 2, 4, 8 and so on, and its payload in
+// the rest. Setting a check bit adds its position to the sum, so the encoder just writes in binary
+// what the sum is short by.
+//
+//   position  1 2 3 4 5 6 7 8 9 ...
+//   holds     c c p c p p p c p ...
+
+import ./checksum { Checksum, Sums }
+import ./slip { Slip }
+
+// This keeps a block's sum of positions within 64 bits.
+const max_payload_size = 1 << 31
+
+// With this remainder, a line that's stuck at 0 or at 1 never looks like an intact block.
+const default_remainder = 1
+
+// The shape of a block, which the sender and the receiver have to agree on.
+pub type BlockCode {
+  pub readonly payload_size: Size,
+  check_count: Size,
+  internal checksum: Checksum,
+}
+
+pub type CodeError = payload_size_out_of_range | remainder_out_of_range
+
+pub CodeError is Shown {
+  fn text(self) -> Text {
+    match self {
+      :payload_size_out_of_range => "a block holds from 1 to {max_payload_size} bits of payload"
+      :remainder_out_of_range => "the remainder has to be from 0 to the block's size"
+    }
+  }
+}
+
+pub data WrongPayloadSize { size: Size, per_block: Size }
+
+pub WrongPayloadSize is Shown {
+  fn text(self) -> Text {
+    "got {@size} bits of payload, and each block holds exactly {@per_block}"
+  }
+}
+
+pub data Unrepairable {}
+
+pub Unrepairable is Shown {
+  fn text(self) -> Text { "the block has more damage than one dropped or extra bit" }
+}
+
+// `repair` is none if the block was intact.
+pub data DecodedBlock { payload: List<Bool>, repair: Slip? }
+
+// Returns the code with the shortest blocks that hold this many bits of payload.
+pub fn BlockCode.new(payload_size: Int, remainder: Int = default_remainder) -> BlockCode
+    fails CodeError {
+  if not (1 <= payload_size <= max_payload_size) { fail :payload_size_out_of_range }
+
+  var check_count = 1
+  while (1 << check_count) <= payload_size + check_count { check_count += 1 }
+
+  size = payload_size + check_count
+  if not (0 <= remainder <= size) { fail :remainder_out_of_range }
+  BlockCode { payload_size, check_count, checksum: Checksum { size, remainder } }
+}
+
+// The number of bits in a block as it's sent.
+pub fn BlockCode.size(self) -> Size { @checksum.size }
+
+pub fn BlockCode.encode(self, payload: [Bool]) -> List<Bool> fails WrongPayloadSize {
+  if payload.size != @payload_size {
+    fail WrongPayloadSize { size: payload.size, per_block: @payload_size }
+  }
+
+  var block = @spread(payload)
+  @set_checks(edit block, @checksum.shortfall(Sums.of(block).positions))
+  block
+}
+
+// Decodes all that's left of one block, which may have lost or gained a bit.
+//
+// Worse damage isn't always noticed, since it can leave what one slip would leave of another block.
+pub fn BlockCode.decode(self, received: [Bool]) -> DecodedBlock fails Unrepairable {
+  repair = @find_repair(received)
+  if not @has_valid_checks(received, repair) { fail Unrepairable {} }
+
+  payload = match repair {
+    some(found) => @gather(found.undo(received))
+    none => @gather(received)
+  }
+
+  DecodedBlock { payload, repair }
+}
+
+// Returns none if the bits are a codeword already.
+fn BlockCode.find_repair(self, received: [Bool]) -> Slip? fails Unrepairable {
+  match received.size - @size() {
+    0 if @checksum.shortfall(Sums.of(received).positions) == 0 => none
+    -1 => some(@checksum.find_slip(:dropped, received) else fail Unrepairable {})
+    1 => some(@checksum.find_slip(:extra, received) else fail Unrepairable {})
+    else => fail Unrepairable {}
+  }
+}
+
+// The encoder never writes a number above the block's size in its check bits. Some codewords have
+// one there, and since they can't have been sent, they're a sign of worse damage than one slip.
+internal fn BlockCode.has_valid_checks(self, received: [Bool], repair: Slip?) -> Bool {
+  var total = 0
+  for check in 0..@check_count {
+    position = check_position(check)
+    bit = match repair {
+      some(found) => found.original_bit(received, position - 1)
+      none => received[position - 1]
+    }
+
+    total += position * Int(bit)
+  }
+
+  total <= @size()
+}
+
+// Positions count from 1, so this is also the index of the payload bit that follows the check bit.
+fn check_position(check: Size) -> Size { 1 << check }
+
+// Returns a block that has this payload, and 0 for every check bit.
+fn BlockCode.spread(self, payload: [Bool]) -> List<Bool> {
+  var block = List<Bool>(), placed = 0
+  block.reserve(@size())
+  for check in 0..@check_count {
+    run_end = min(placed + check_position(check) - 1, payload.size)
+    block.push(false)
+    block.extend(payload[placed..run_end])
+    placed = run_end
+  }
+
+  block
+}
+
+// Sets the check bits whose positions add up to `total`.
+fn BlockCode.set_checks(self, edit block: List<Bool>, total: Int) {
+  var left = total
+  for check in reverse 0..@check_count {
+    position = check_position(check)
+    if left >= position {
+      block[position - 1] = true
+      left -= position
+    }
+  }
+}
+
+// Returns a block's payload.
+fn BlockCode.gather(self, block: [Bool]) -> List<Bool> {
+  var payload = List<Bool>()
+  payload.reserve(@payload_size)
+  for check in 0..@check_count {
+    position = check_position(check)
+    payload.extend(block[position..min(2 * position - 1, block.size)])
+  }
+
+  payload
+}
