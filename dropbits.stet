@@ -4,7 +4,9 @@ pub module
 
 import ./src/bit_list
 import ./src/block
+import ./src/marker
 import ./src/slip
+import ./src/stream
 
 // Single blocks.
 pub type BlockCode = block.BlockCode
@@ -12,8 +14,12 @@ pub type DecodedBlock = block.DecodedBlock
 pub type Slip = slip.Slip
 pub type SlipKind = slip.SlipKind
 
+// Streams.
+pub type StreamCode = stream.StreamCode
+
 // Failures.
 pub type CodeError = block.CodeError
+pub type MarkerError = marker.MarkerError
 pub type WrongPayloadSize = block.WrongPayloadSize
 pub type Unrepairable = block.Unrepairable
 

@@ -42,3 +42,8 @@ pub fn Slip.original_bit(self, received: [Bool], at: Size) -> Bool {
     :extra => received[at + 1]
   }
 }
+
+// In a stream, a block or a marker is looked for at up to this many bits from its own size. Two
+// slips can't be repaired, but knowing of them keeps them from being misread as one in a block and
+// one in the marker beside it.
+pub const max_size_change = 2
