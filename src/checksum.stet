@@ -21,6 +21,12 @@ pub fn Sums.of(bits: [Bool]) -> Sums {
   Sums { ones, positions }
 }
 
+// Returns the sums of the same bits with one more in front.
+pub fn Sums.behind(self, bit: Bool) -> Sums {
+  ones = @ones + Int(bit)
+  Sums { ones, positions: @positions + ones }
+}
+
 // What the sums reveal about a slip: which bit it was, and how many bits of the opposite value come
 // before it.
 pub data Clue { bit: Bool, opposites_before: Int }
