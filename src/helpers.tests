@@ -29,3 +29,38 @@ pub fn all_slips(word: [Bool]) -> List<List<Bool>> {
 pub fn remainder_of(word: [Bool]) -> Int {
   List.filled_by(word.size, at => if word[at] { at + 1 } else { 0 }).sum() % (word.size + 1)
 }
+
+// The fewest dropped and extra bits that turn one word into the other.
+pub fn edit_distance(from: [Bool], to: [Bool]) -> Int {
+  var row = List.filled_by(to.size + 1, n => n)
+  for bit in from {
+    var next: List<Int> = [row[0] + 1]
+    for n, other in to {
+      next.push(if bit == other { row[n] } else { min(row[n + 1], next[n]) + 1 })
+    }
+
+    row = next
+  }
+
+  row[to.size]
+}
+
+// The first number picks a place in the stream.
+pub type Fault = drop(u8) | add(u8, Bool) | flip(u8) | cut(u8, u8) | splice(u8, [Bool; 9])
+
+pub fn damaged(sent: [Bool], faults: [Fault]) -> List<Bool> {
+  var word = copy sent
+  for fault in faults {
+    if word.is_empty() { break }
+    size = word.size
+    match fault {
+      :drop(at) => word = with_dropped(word, Int(at) % size)
+      :add(at, bit) => word = with_extra(word, Int(at) % (size + 1), bit)
+      :flip(at) => word[Int(at) % size] = not word[Int(at) % size]
+      :cut(at, count) => word.remove_range(Int(at) % size, min(Int(at) % size + count % 16, size))
+      :splice(at, noise) => word = word[..Int(at) % size] + noise + word[Int(at) % size..]
+    }
+  }
+
+  word
+}

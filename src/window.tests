@@ -1,21 +1,13 @@
 import random
 import ./helpers { random_bits }
-
-fn plain_slips(code: BlockCode, bits: [Bool]) -> Int {
-  change = (bits.size - code.size()).abs()
-  _ = code.decode(bits) catch _ {
-    return if change < 2 { change + 2 } else { change }
-  }
-
-  change
-}
+import ./model { block_slips }
 
 fn agrees_with_decoder(code: BlockCode, received: [Bool]) -> Bool {
   var window = Window.new(code, received)
   for end in 1..=received.size {
     window.advance()
     for size in code.size() - 2..=min(code.size() + 2, end) {
-      if window.slips_to(size) != plain_slips(code, received[end - size..end]) { return false }
+      if window.slips_to(size) != block_slips(code, received[end - size..end]) { return false }
     }
   }
 
