@@ -27,6 +27,10 @@ pub type State = block_start | in_gap | block_end
 // Where a reading is after `at` bits.
 pub data Point { at: Size, state: State }
 
+pub fn Point.is_before(self, other: Point) -> Bool {
+  (@at, Int(@state)) < (other.at, Int(other.state))
+}
+
 // The last steps of the cheapest paths to the three points at one index. Bit n of `block_sizes` or
 // `marker_sizes` stands for a piece that's n bits longer than the shortest that's tried.
 data Steps { marker_sizes: u8, block_sizes: u8, gap: u8 }

@@ -1,0 +1,48 @@
+import ./block { BlockCode }
+import ./helpers { Fault, bits, damaged }
+import ./marker { Marker }
+import ./model { best_readings }
+import ./stream { StreamCode }
+
+fn stretches_of(received: [Bool]) -> List<Stretch> {
+  find(Trellis.new(BlockCode.new(4), Marker.new("0011"), received), received.size)
+}
+
+test "a bit that's dropped at a boundary may have been in the block or in the marker" {
+  [:in_step(first), :in_step(second)] =
+    stretches_of(bits("100000 0011 1010011")) else panic("two blocks")
+  expect Set.of(first.all) == Set.of([Span { start: 0, end: 6 }, Span { start: 0, end: 7 }])
+  expect second.all == [Span { start: 10, end: 17 }]
+}
+
+test "a stream with no markers is out of step" {
+  expect stretches_of([false; 100]) == [:out_of_step(Span { start: 0, end: 100 })]
+}
+
+test "each block has the spans that the best readings give it" (
+  payload: [Bool; 20],
+  faults: [Fault?; 3],
+) {
+  code = BlockCode.new(4)
+  received =
+    damaged(StreamCode.new(code, "0011").encode(payload), faults.filter_map(fault => fault))
+  readings = best_readings(code, bits("0011"), received)
+  is_in_step = readings.all(
+    reading => reading.size == readings[0].size and reading.all(piece => piece.kind != :gap)
+  )
+  stretches = stretches_of(received)
+  expect stretches.all(stretch => stretch is :in_step(_)) == is_in_step
+  if not is_in_step { return }
+
+  blocks = readings.map(reading => reading
+    .filter(piece => piece.kind == :block)
+    .map(piece => Span { start: piece.start, end: piece.end }))
+  var chosen = List<Span>()
+  for index, stretch in stretches {
+    :in_step(extents) = stretch else panic("all are in step")
+    expect Set.of(extents.all) == Set.of(blocks.map(spans => spans[index]))
+    chosen.push(extents.chosen)
+  }
+
+  expect blocks.has(chosen)
+}
