@@ -5,7 +5,9 @@ pub module
 import ./src/bit_list
 import ./src/block
 import ./src/marker
+import ./src/report
 import ./src/slip
+import ./src/span
 import ./src/stream
 
 // Single blocks.
@@ -16,12 +18,19 @@ pub type SlipKind = slip.SlipKind
 
 // Streams.
 pub type StreamCode = stream.StreamCode
+pub type Report = report.Report
+pub type Part = report.Part
+pub type CertainBlock = report.CertainBlock
+pub type UncertainBlock = report.UncertainBlock
+pub type Repair = report.Repair
+pub type Span = span.Span
 
 // Failures.
 pub type CodeError = block.CodeError
 pub type MarkerError = marker.MarkerError
 pub type WrongPayloadSize = block.WrongPayloadSize
 pub type Unrepairable = block.Unrepairable
+pub type Ambiguous = report.Ambiguous
 
 // Reads text such as "0110". Returns none if it has any other character.
 pub fn parse_bits(text: Str) -> List<Bool>? { bit_list.parse(text) }

@@ -18,6 +18,16 @@ pub type Stretch =
 // blocks all come from the same reading, so the bits between them are that reading's markers.
 pub data Extents { chosen: Span, all: List<Span> }
 
+// Returns the shortest span that covers them all.
+pub fn Extents.covered(self) -> Span {
+  var whole = @chosen
+  for extent in @all {
+    whole = Span { start: min(whole.start, extent.start), end: max(whole.end, extent.end) }
+  }
+
+  whole
+}
+
 // Returns the stretches of a stream of `size` bits, in order.
 pub fn find(trellis: Trellis, size: Size) -> List<Stretch> {
   var stretches = List<Stretch>()

@@ -88,7 +88,8 @@ pub fn Trellis.new(code: BlockCode, marker: Marker, received: [Bool]) -> Trellis
   Trellis { block_size: code.size(), marker_size: marker.size(), steps }
 }
 
-// Returns the points that the cheapest paths to this one come from.
+// Returns the points that the cheapest paths to this one come from. Those that leave a piece
+// nearest to its own size are first.
 pub fn Trellis.sources(self, point: Point) -> List<Point> {
   at = point.at
   steps = @steps[at]
@@ -145,5 +146,6 @@ fn sizes_in(sizes: u8, sent_size: Size) -> List<Size> {
     if (sizes >> n) & 1 == 1 { found.push(sent_size - max_size_change + n) }
   }
 
+  found.sort_by(size => (size - sent_size).abs())
   found
 }

@@ -1,7 +1,9 @@
-// Encodes a stream of blocks, with a marker between each block and the next.
+// Encodes and decodes a stream of blocks, with a marker between each block and the next.
 
 import ./block { BlockCode, WrongPayloadSize }
+import ./decoder { Decoder }
 import ./marker { Marker, MarkerError }
+import ./report { Report }
 
 const default_marker = "001011"
 
@@ -26,4 +28,9 @@ pub fn StreamCode.encode(self, payload: [Bool]) -> List<Bool> fails WrongPayload
   }
 
   sent
+}
+
+// Finds and repairs the blocks of a whole stream. Any bits at all get a report.
+pub fn StreamCode.decode(self, received: [Bool]) -> Report {
+  Decoder { code: @block, marker: @marker, received }.decode()
 }

@@ -1,4 +1,6 @@
-import ./helpers { bits }
+import random
+import ./helpers { all_slips, bits, edit_distance, random_bits, with_dropped, with_extra }
+import ./report { Ambiguous }
 
 fn small_code() -> StreamCode { StreamCode.new(BlockCode.new(4), "0011") }
 
@@ -10,4 +12,90 @@ test "markers go between blocks, and not around them" {
 
 test "a payload that doesn't fill its last block is refused" {
   expect small_code().encode(bits("1011 0")) fails WrongPayloadSize { size: 5, per_block: 4 }
+}
+
+fn with_repairs_made(received: [Bool], decoded: Report) -> List<Bool> {
+  var mended = copy received
+  for repair in reverse decoded.repairs {
+    match repair {
+      :in_block(found) | :in_marker(found) => mended = found.undo(mended)
+      :garbled_marker(_) => panic("these tests only make single slips")
+    }
+  }
+
+  mended
+}
+
+test "an undamaged stream needs no repairs" (blocks: List<[Bool; 4]>) {
+  code = StreamCode.new(BlockCode.new(each(1, 2, 4), remainder: each(0, 1)), each("010", "0011"))
+  payload = blocks.flat_map(chunk => copy chunk[..])
+  decoded = code.decode(code.encode(payload))
+  expect decoded.payload() == payload and decoded.repairs.is_empty()
+}
+
+test "one slip anywhere in a stream is repaired and reported" (payload: [Bool; 12]) {
+  code = StreamCode.new(BlockCode.new(each(1, 4)), each("010", default_marker))
+  sent = code.encode(payload)
+  for received in Set.of(all_slips(sent)) {
+    decoded = code.decode(received)
+    expect decoded.payload() == payload
+    expect decoded.repairs.size == 1 and with_repairs_made(received, decoded) == sent
+  }
+}
+
+test "a slip in every block is repaired, however far the stream drifts" {
+  code = StreamCode.new(BlockCode.new(64))
+  percent_dropped = each(0, 50, 100)
+  var rng = random.new(3)
+  payload = random_bits(edit rng, 64 * 300)
+  sent = code.encode(payload)
+  var received = copy sent
+  for index in reverse 0..300 {
+    at = index * (code.block.size() + code.marker.size()) + rng.below(code.block.size())
+    received = if rng.below(100) < percent_dropped {
+      with_dropped(received, at)
+    } else {
+      with_extra(received, at, rng.below(2) == 1)
+    }
+  }
+
+  decoded = code.decode(received)
+  expect decoded.payload() == payload
+  expect decoded.repairs.size == 300 and with_repairs_made(received, decoded) == sent
+}
+
+test "a flipped bit in a marker is reported, and costs no payload" {
+  decoded = small_code().decode(bits("1010011 0001 1000000"))
+  expect decoded.payload() == bits("1011 0000")
+  expect "{decoded.repairs}" == "[garbled marker at bits 7..11]"
+}
+
+test "a flipped bit in a block makes only that block uncertain" {
+  decoded = small_code().decode(bits("1010011 0011 1000100 0011 1010011"))
+  expect decoded.parts is [:certain(_), :uncertain(_), :certain(_)]
+  expect decoded.payload() fails Ambiguous { .. }
+}
+
+test "a block that fits two payloads equally well is uncertain, and lists both" {
+  received = bits("1110100 1011 0111000")
+  expect edit_distance(small_code().encode(bits("1001 1000")), received) == 2
+  expect edit_distance(small_code().encode(bits("1110 1000")), received) == 2
+
+  [:uncertain(first), :certain(second)] =
+    small_code().decode(received).parts else panic("not the right parts")
+  expect first.candidates.sorted() == [bits("1001"), bits("1110")]
+  expect second.payload == bits("1000")
+}
+
+// One payload needs a slip in the block and one in the marker. The other needs both in the block,
+// so it can't be recovered, but it fits just as well.
+test "a block is uncertain if an equally good reading can't repair it" {
+  received = bits("111100 011 0111000")
+  expect edit_distance(small_code().encode(bits("1001 1000")), received) == 2
+  expect edit_distance(small_code().encode(bits("1110 1000")), received) == 2
+
+  [:uncertain(first), :certain(second)] =
+    small_code().decode(received).parts else panic("not the right parts")
+  expect first.candidates == [bits("1001")]
+  expect second.payload == bits("1000")
 }

@@ -1,0 +1,75 @@
+// Decides what can be said of each block of a stream, and lists the repairs.
+
+import ./block { BlockCode, DecodedBlock }
+import ./boundaries { Extents }
+import ./marker { Marker }
+import ./report { CertainBlock, Part, Repair, Report, UncertainBlock }
+import ./search { Trellis }
+import ./slip { Slip }
+import ./span { Span }
+
+pub data Decoder { code: BlockCode, marker: read Marker, received: [Bool] }
+
+pub fn Decoder.decode(self) -> Report {
+  stretches = boundaries.find(Trellis.new(@code, @marker, @received), @received.size)
+  parts = stretches.map(stretch => match stretch {
+    :in_step(extents) => @judge(extents)
+    :out_of_step(bits) => Part.lost(bits)
+  })
+
+  repairs = @repairs(parts)
+  Report { parts, repairs }
+}
+
+fn Decoder.judge(self, extents: Extents) -> Part {
+  payloads = extents.all.map(extent => @block_at(extent)?.payload)
+  match agreed_payload(payloads) {
+    some(payload) => :certain(CertainBlock { span: extents.chosen, payload })
+    none => :uncertain(UncertainBlock {
+      span: extents.covered(),
+      candidates: Set.of(payloads.filter_map(payload => payload)).keys(),
+    })
+  }
+}
+
+// Each item is one reading's payload for a block, or none if that reading can't repair it.
+fn agreed_payload(payloads: [List<Bool>?]) -> List<Bool>? {
+  if payloads.is_empty() or payloads.any(payload => payload != payloads[0]) { return none }
+  payloads[0]
+}
+
+fn Decoder.repairs(self, parts: [Part]) -> List<Repair> {
+  var repairs = List<Repair>()
+  for index, part in parts {
+    :certain(current) = part else continue
+    if @block_repair(current.span) is some(repair) { repairs.push(repair) }
+
+    some(:certain(next)) = parts.get(index + 1) else continue
+    between = Span { start: current.span.end, end: next.span.start }
+    if @marker_repair(between) is some(repair) { repairs.push(repair) }
+  }
+
+  repairs
+}
+
+fn Decoder.block_repair(self, extent: Span) -> Repair? {
+  if extent.size() == @code.size() { return none }
+  decoded = @block_at(extent) else panic("a certain block has been decoded before")
+  :in_block(in_stream(try decoded.repair, extent))
+}
+
+fn Decoder.marker_repair(self, extent: Span) -> Repair? {
+  bits = @received[extent.start..extent.end]
+  if bits == @marker.bits { return none }
+  match @marker.find_slip(bits) {
+    some(found) => :in_marker(in_stream(found, extent))
+    none => :garbled_marker(extent)
+  }
+}
+
+fn Decoder.block_at(self, extent: Span) -> DecodedBlock? {
+  @code.decode(@received[extent.start..extent.end]) catch _ { return none }
+}
+
+// Turns a slip's index in a block or a marker into an index in the stream.
+fn in_stream(found: Slip, extent: Span) -> Slip { Slip { ..found, at: extent.start + found.at } }
