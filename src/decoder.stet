@@ -1,7 +1,7 @@
 // Decides what can be said of each block of a stream, and lists the repairs.
 
 import ./block { BlockCode, DecodedBlock }
-import ./boundaries { Extents }
+import ./boundaries { Extents, Stretch }
 import ./marker { Marker }
 import ./report { CertainBlock, Part, Repair, Report, UncertainBlock }
 import ./search { Trellis }
@@ -12,8 +12,8 @@ pub data Decoder { code: BlockCode, marker: read Marker, received: [Bool] }
 
 pub fn Decoder.decode(self) -> Report {
   stretches = boundaries.find(Trellis.new(@code, @marker, @received), @received.size)
-  parts = stretches.map(stretch => match stretch {
-    :in_step(extents) => @judge(extents)
+  parts = List.filled_by(stretches.size, index => match stretches[index] {
+    :in_step(extents) => @judge(extents, @is_framed(stretches, index, extents.chosen))
     :out_of_step(bits) => Part.lost(bits)
   })
 
@@ -21,21 +21,32 @@ pub fn Decoder.decode(self) -> Report {
   Report { parts, repairs }
 }
 
-fn Decoder.judge(self, extents: Extents) -> Part {
+fn Decoder.judge(self, extents: Extents, is_framed: Bool) -> Part {
   payloads = extents.all.map(extent => @block_at(extent)?.payload)
-  match agreed_payload(payloads) {
-    some(payload) => :certain(CertainBlock { span: extents.chosen, payload })
-    none => :uncertain(UncertainBlock {
-      span: extents.covered(),
-      candidates: Set.of(payloads.filter_map(payload => payload)).keys(),
-    })
+  if is_framed and agreed_payload(payloads) is some(payload) {
+    return :certain(CertainBlock { span: extents.chosen, payload })
   }
+
+  candidates = Set.of(payloads.filter_map(payload => payload)).keys()
+  :uncertain(UncertainBlock { span: extents.covered(), candidates })
 }
 
 // Each item is one reading's payload for a block, or none if that reading can't repair it.
 fn agreed_payload(payloads: [List<Bool>?]) -> List<Bool>? {
   if payloads.is_empty() or payloads.any(payload => payload != payloads[0]) { return none }
   payloads[0]
+}
+
+// Many random words pass for a block with a slip, so a best reading of noise has such blocks in
+// it. They're only believed between markers that have at most one slip each. A block beside a lost
+// stretch isn't believed even if it's intact, since the search tried every place for it.
+fn Decoder.is_framed(self, stretches: [Stretch], index: Size, extent: Span) -> Bool {
+  [index - 1, index + 1].all(beside => match stretches.get(beside) {
+    none => true
+    some(:out_of_step(_)) => false
+    some(:in_step(neighbor)) => extent.size() == @code.size()
+      or @marker_repair(extent.between(neighbor.chosen)) is not some(:garbled_marker(_))
+  })
 }
 
 fn Decoder.repairs(self, parts: [Part]) -> List<Repair> {
@@ -45,8 +56,7 @@ fn Decoder.repairs(self, parts: [Part]) -> List<Repair> {
     if @block_repair(current.span) is some(repair) { repairs.push(repair) }
 
     some(:certain(next)) = parts.get(index + 1) else continue
-    between = Span { start: current.span.end, end: next.span.start }
-    if @marker_repair(between) is some(repair) { repairs.push(repair) }
+    if @marker_repair(current.span.between(next.span)) is some(repair) { repairs.push(repair) }
   }
 
   repairs

@@ -1,29 +1,58 @@
-import ./helpers { Fault, all_slips, all_words, bits, damaged, edit_distance }
-import ./model { best_readings, payload_of }
+import random
+import ./helpers { Fault, all_slips, all_words, bits, damaged, edit_distance, random_bits }
+import ./model { Piece, best_readings, payload_of }
 import ./stream { StreamCode }
 
-test "a block is certain just when the best readings agree on it" (
+// Compares the blocks up to the first lost stretch, since the later ones have no numbers.
+fn agrees_with_model(code: StreamCode, received: [Bool]) -> Bool {
+  parts = code.decode(received).parts
+  readings = best_readings(code.block, bits("0011"), received)
+  for index, part in parts {
+    answers =
+      Set.of(readings.map(reading => payload_of(code.block, reading[2 * index].of(received))))
+    is_before_loss = parts.get(index + 1) is some(:lost(_))
+    unframed =
+      readings.count(reading => is_repair_by_garbled_marker(code, reading, 2 * index, received))
+    is_right = match part {
+      :lost(_) => break
+      :certain(found) =>
+        answers.keys() == [some(found.payload)] and not is_before_loss and unframed < readings.size
+      :uncertain(found) => Set.of(found.candidates) == Set.of(answers.filter_map(answer => answer))
+        and (answers.size > 1 or answers.has(none) or is_before_loss or unframed > 0)
+    }
+
+    if not is_right { return false }
+  }
+
+  true
+}
+
+fn is_repair_by_garbled_marker(
+  code: StreamCode,
+  reading: [Piece],
+  at: Int,
+  received: [Bool],
+) -> Bool {
+  reading[at].of(received).size != code.block.size()
+    and [at - 1, at + 1].any(
+      beside => reading.get(beside) is some(piece)
+        and edit_distance(bits("0011"), piece.of(received)) > 1
+    )
+}
+
+test "a block is certain just when it's framed and the best readings agree" (
   payload: [Bool; 20],
   faults: [Fault?; 3],
 ) {
   code = StreamCode.new(BlockCode.new(each(4, 10)), "0011")
-  received = damaged(code.encode(payload), faults.filter_map(fault => fault))
-  parts = code.decode(received).parts
-  readings = best_readings(code.block, bits("0011"), received)
+  expect agrees_with_model(code, damaged(code.encode(payload), faults.filter_map(fault => fault)))
+}
 
-  // Blocks can be numbered up to the first lost stretch.
-  for index, part in parts {
-    if part is :lost(_) { break }
-    answers = Set.of(readings.map(reading => {
-      piece = reading[2 * index]
-      payload_of(code.block, received[piece.start..piece.end])
-    }))
-
-    if part is :certain(found) { expect answers.keys() == [some(found.payload)] }
-    if part is :uncertain(found) {
-      expect answers.size > 1 or answers.has(none)
-      expect Set.of(found.candidates) == Set.of(answers.filter_map(answer => answer))
-    }
+test "the same holds of pure noise, which is full of ties" {
+  code = StreamCode.new(BlockCode.new(each(1, 4, 10)), "0011")
+  var rng = random.new(4)
+  for round in 0..300 {
+    expect agrees_with_model(code, random_bits(edit rng, round % 60))
   }
 }
 

@@ -6,6 +6,8 @@ import ./helpers { edit_distance }
 pub type PieceKind = block | marker | gap
 pub data Piece { kind: PieceKind, start: Int, end: Int }
 
+pub fn Piece.of(self, received: [Bool]) -> List<Bool> { copy received[@start..@end] }
+
 // The cheapest readings of the bits up to some index.
 data Best { cost: Int = 0, readings: List<List<Piece>> = [] }
 

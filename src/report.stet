@@ -16,7 +16,8 @@ pub type Part =
   // A stretch whose blocks couldn't be counted, so that the later ones can't be numbered either.
   | lost(Span)
 
-// A block to which all the best readings give the same payload.
+// A block to which all the best readings give the same payload, and that has no worse damage beside
+// it to put that in doubt.
 pub data CertainBlock { span: Span, payload: List<Bool> }
 
 // `candidates` has each payload that a best reading gives this block. There may be none, and the

@@ -3,6 +3,11 @@ pub data Span { start: Size, end: Size } where start <= end
 
 pub fn Span.size(self) -> Size { @end - @start }
 
+// Returns what lies between two spans that don't overlap.
+internal fn Span.between(self, other: Span) -> Span {
+  Span { start: min(@end, other.end), end: max(@start, other.start) }
+}
+
 pub Span is Shown {
   fn text(self) -> Text { "{@start}..{@end}" }
 }

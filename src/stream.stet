@@ -5,7 +5,9 @@ import ./decoder { Decoder }
 import ./marker { Marker, MarkerError }
 import ./report { Report }
 
-const default_marker = "001011"
+// In trials, eight bits let far less noise pass for blocks than six did, and this pattern left the
+// fewest ties of those that were tried.
+const default_marker = "01011001"
 
 // The shape of a stream, which the sender and the receiver have to agree on.
 pub type StreamCode { pub readonly block: BlockCode, marker: Marker }

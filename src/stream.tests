@@ -99,3 +99,51 @@ test "a block is uncertain if an equally good reading can't repair it" {
   expect first.candidates == [bits("1001")]
   expect second.payload == bits("1000")
 }
+
+type Burst = dropout | inserted_noise | overwritten | stuck_at(Bool)
+
+test "a burst is reported, and decoding picks up again after it" {
+  code = StreamCode.new(BlockCode.new(64))
+  burst: Burst = each(:dropout, :inserted_noise, :overwritten, :stuck_at(false), :stuck_at(true))
+  size = each(20, 50, 100, 700)
+  var rng = random.new(size)
+  payload = random_bits(edit rng, 64 * 30)
+  sent = code.encode(payload)
+
+  // A block and its marker take 79 bits.
+  start = 10 * 79 + each(0, 30, 75)
+  end = start + size
+  received = match burst {
+    :dropout => sent[..start] + sent[end..]
+    :inserted_noise => sent[..start] + random_bits(edit rng, size) + sent[start..]
+    :overwritten => sent[..start] + random_bits(edit rng, size) + sent[end..]
+    :stuck_at(bit) => sent[..start] + List.filled(size, bit) + sent[end..]
+  }
+
+  decoded = code.decode(received)
+  expect decoded.payload() fails Ambiguous { .. }
+
+  recovered = decoded.parts.filter_map(part => if part is :certain(found) {
+    some(found.payload)
+  } else {
+    none
+  })
+
+  expect recovered.all(found => payload.chunks(64).any(chunk => chunk == found))
+
+  // The burst may cost the blocks that it touches, and one more on each side.
+  for index in 0..30 {
+    if index < 9 or index > end / 79 + 1 {
+      expect recovered.has(payload[64 * index..64 * index + 64])
+    }
+  }
+}
+
+test "a receiver that joins late finds the blocks" {
+  code = StreamCode.new(BlockCode.new(64))
+  var rng = random.new(5)
+  payload = random_bits(edit rng, 64 * 10)
+  parts = code.decode(code.encode(payload)[each(20, 40, 60)..]).parts
+  expect parts is [:lost(_), :uncertain(_), ..]
+  expect Report { parts: parts[2..], repairs: [] }.payload() == payload[2 * 64..]
+}
