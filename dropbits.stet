@@ -31,6 +31,7 @@ pub type MarkerError = marker.MarkerError
 pub type WrongPayloadSize = block.WrongPayloadSize
 pub type Unrepairable = block.Unrepairable
 pub type Ambiguous = report.Ambiguous
+pub type BadPadding = stream.BadPadding
 
 // Reads text such as "0110". Returns none if it has any other character.
 pub fn parse_bits(text: Str) -> List<Bool>? { bit_list.parse(text) }

@@ -1,9 +1,11 @@
 // Encodes and decodes a stream of blocks, with a marker between each block and the next.
 
+import ./bit_list
 import ./block { BlockCode, WrongPayloadSize }
 import ./decoder { Decoder }
 import ./marker { Marker, MarkerError }
-import ./report { Report }
+import ./padding
+import ./report { Ambiguous, Report }
 
 // In trials, eight bits let far less noise pass for blocks than six did, and this pattern left the
 // fewest ties of those that were tried.
@@ -11,6 +13,14 @@ const default_marker = "01011001"
 
 // The shape of a stream, which the sender and the receiver have to agree on.
 pub type StreamCode { pub readonly block: BlockCode, marker: Marker }
+
+pub data BadPadding {}
+
+pub BadPadding is Shown {
+  fn text(self) -> Text {
+    "the stream's payload doesn't end as a message of bytes does"
+  }
+}
 
 // A longer marker costs more bits, and is less often mimicked by the bits around it.
 pub fn StreamCode.new(block: BlockCode, marker: Str = default_marker) -> StreamCode
@@ -35,4 +45,17 @@ pub fn StreamCode.encode(self, payload: [Bool]) -> List<Bool> fails WrongPayload
 // Finds and repairs the blocks of a whole stream. Any bits at all get a report.
 pub fn StreamCode.decode(self, received: [Bool]) -> Report {
   Decoder { code: @block, marker: @marker, received }.decode()
+}
+
+// Encodes any number of bytes, and pads them to fill the last block.
+pub fn StreamCode.encode_bytes(self, message: [u8]) -> List<Bool> {
+  payload = padding.pad(bit_list.from_bytes(message), @block.payload_size)
+  @encode(payload) catch _ { panic("padding fills the last block") }
+}
+
+// Returns what was given to `encode_bytes`, unless some of the stream is in doubt.
+pub fn StreamCode.bytes_of(self, decoded: Report) -> List<u8> fails Ambiguous | BadPadding {
+  payload = decoded.payload()
+  message = padding.unpad(payload, @block.payload_size) else fail BadPadding {}
+  bit_list.to_bytes(message) else fail BadPadding {}
 }

@@ -147,3 +147,17 @@ test "a receiver that joins late finds the blocks" {
   expect parts is [:lost(_), :uncertain(_), ..]
   expect Report { parts: parts[2..], repairs: [] }.payload() == payload[2 * 64..]
 }
+
+test "bytes survive a slip, whatever the block's size" (message: List<u8>, place: u16) {
+  code = StreamCode.new(BlockCode.new(each(1, 8, 57)))
+  sent = code.encode_bytes(message)
+  expect code.bytes_of(code.decode(sent)) == message
+  expect code.bytes_of(code.decode(with_dropped(sent, Int(place) % sent.size))) == message
+}
+
+test "a stream that isn't a message of bytes is refused" {
+  code = small_code()
+  sent = code.encode(bits(each("", "0000", "0110", "1000 0000")))
+  expect code.bytes_of(code.decode(sent)) fails BadPadding {}
+  expect code.bytes_of(code.decode(bits("1000100"))) fails Ambiguous { .. }
+}
