@@ -10,7 +10,25 @@ import ./span { Span }
 
 pub data Decoder { code: BlockCode, marker: read Marker, received: [Bool] }
 
-pub fn Decoder.decode(self) -> Report {
+pub fn Decoder.decode(self) -> Report { @read_undamaged() else @search() }
+
+// Only one reading can cost nothing, so if there is one, there's no need to look for its rivals.
+fn Decoder.read_undamaged(self) -> Report? {
+  period = @code.size() + @marker.size()
+  if @received.size % period != @code.size() { return none }
+
+  var parts = List<Part>()
+  for start in 0..@received.size by period {
+    if start > 0 and @received[start - @marker.size()..start] != @marker.bits { return none }
+    extent = Span { start, end: start + @code.size() }
+    decoded = try @block_at(extent)
+    parts.push(:certain(CertainBlock { span: extent, payload: decoded.payload }))
+  }
+
+  Report { parts, repairs: [] }
+}
+
+fn Decoder.search(self) -> Report {
   stretches = boundaries.find(Trellis.new(@code, @marker, @received), @received.size)
   parts = List.filled_by(stretches.size, index => match stretches[index] {
     :in_step(extents) => @judge(extents, @is_framed(stretches, index, extents.chosen))

@@ -76,3 +76,34 @@ test "after two slips, no certain block differs in any of the nearest streams" {
     }
   }
 }
+
+test "the shortcut for undamaged streams agrees with the search" (
+  payload: [Bool; 12],
+  fault: Fault?,
+) {
+  code = BlockCode.new(each(1, 4), remainder: each(0, 1))
+  pattern = each("010", "0011")
+  sent = StreamCode.new(code, pattern).encode(payload)
+  received = if fault is some(one) { damaged(sent, [one]) } else { sent }
+  separator = Marker.new(pattern)
+  reader = Decoder { code, marker: separator, received }
+  match reader.read_undamaged() {
+    some(quick) => { expect quick == reader.search() }
+    none => { expect received != sent }
+  }
+}
+
+// The blocks are 101 or 1010101, so this stream fits itself at every second bit.
+test "a stream whose markers look like its blocks keeps its rival readings to the end" {
+  (size, chunk) = each((1, bits("1")), (4, bits("1101")))
+  code = StreamCode.new(BlockCode.new(size, remainder: 0), "010")
+  payload = List.filled(2000, chunk).join([])
+  sent = code.encode(payload)
+  expect code.decode(sent + bits("0")).payload() == payload
+
+  // Two slips may both have been in any one block.
+  expect code.decode(sent + bits("01")).parts.count(part => part is :uncertain(_)) == 2000
+
+  // Three slips tie with a gap, and the readings share no boundary that could confine it.
+  expect code.decode(sent + bits("010")).parts == [:lost(Span { start: 0, end: sent.size + 3 })]
+}

@@ -1,0 +1,37 @@
+// Times the encoder and the decoder on a megabyte, with three sizes of block.
+import dropbits { BlockCode, StreamCode }
+import random
+
+const message_size = 1 << 20
+const blocks_per_slip = 10
+
+fn print_rate(label: Str, bit_count: Size, start: MonotonicTime) {
+  seconds = (Clock.monotonic() - start).float_seconds()
+  Console.print("  {(F64(bit_count) / seconds / 1e6).to_fixed(0).pad_start(5)} Mbit/s  {label}")
+}
+
+fn time_decoding(code: StreamCode, label: Str, received: [Bool]) {
+  start = Clock.monotonic()
+  report = code.decode(received)
+  print_rate("decoding {label} ({report.repairs.size} repairs)", received.size, start)
+}
+
+fn main() {
+  var rng = random.new(1)
+  message = List.filled_by(message_size, _ => u8(rng.below(256)))
+  for payload_size in [8, 64, 4096] {
+    Console.print("{payload_size} bits of payload in a block")
+    code = StreamCode.new(BlockCode.new(payload_size))
+    start = Clock.monotonic()
+    sent = code.encode_bytes(message)
+    print_rate("encoding", sent.size, start)
+
+    var slipped = List<Bool>()
+    for chunk in sent.chunks(blocks_per_slip * code.block.size()) { slipped.extend(chunk[1..]) }
+
+    time_decoding(code, "a clean stream", sent)
+    time_decoding(code, "with slips", slipped)
+    time_decoding(code, "noise", List.filled_by(sent.size, _ => rng.below(2) == 1))
+    time_decoding(code, "a stuck line", List.filled(sent.size, false))
+  }
+}
