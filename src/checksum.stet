@@ -7,13 +7,19 @@
 //   a 0 changes it by the number of ones after it, which is at most the number of ones
 //   a 1 changes it by the number of ones, counting itself, plus the number of zeros before it
 
+part proofs/checksum
+
 import ./slip { Slip, SlipKind }
 
 pub data Sums { ones: Int, positions: Int }
 
 pub fn Sums.of(bits: [Bool]) -> Sums {
+  claim result.ones == ones_in(bits) and result.positions == position_sum(bits)
+
   var ones = 0, positions = 0
   for at, bit in bits {
+    invariant ones == ones_in(bits[..at]) and positions == position_sum(bits[..at])
+
     ones += Int(bit)
     positions += (at + 1) * Int(bit)
   }
@@ -62,18 +68,71 @@ pub fn Checksum.clue(self, kind: SlipKind, received: [Bool], sums: Sums) -> Clue
 pub fn Checksum.find_slip(self, kind: SlipKind, received: [Bool]) -> Slip? {
   require received.size == if kind is :dropped { @size - 1 } else { @size + 1 }
 
-  clue = @clue(kind, received, Sums.of(received))
+  // Whichever codeword and slip it was, the result gives that codeword back.
+  claim every actual: Slip {
+    if @is_explanation(actual, received) {
+      result is some(found) and found.undone(received) == actual.undone(received)
+    }
+  }
+
+  claim if result is some(found) { found.kind == kind and found.is_possible_in(received) }
+
+  sums = Sums.of(received)
+  clue = @clue(kind, received, sums)
   slip = Slip { kind, at: clue.place_in(received), bit: clue.bit }
+  prove every actual: Slip {
+    if @is_explanation(actual, received) {
+      slip.is_possible_in(received) and slip.undone(received) == actual.undone(received)
+    }
+  } by {
+    clue_is_right(self, actual, received, sums, clue)
+    same_run_same_repair(slip, actual, received)
+  }
+
   if slip.is_possible_in(received) { slip } else { none }
 }
 
 // Returns the first index that has the right number of opposite bits before it.
 fn Clue.place_in(self, received: [Bool]) -> Size {
+  claim result <= received.size
+  claim every place in 0..=received.size {
+    if opposites_in(received[..place], @bit) == @opposites_before {
+      result <= place and opposites_in(received[..result], @bit) == @opposites_before
+    }
+  }
+
   var opposites = 0
   for at, bit in received {
+    invariant opposites == opposites_in(received[..at], @bit)
+    invariant every place in 0..at { opposites_in(received[..place], @bit) != @opposites_before }
+
     if opposites == @opposites_before { return at }
     opposites += Int(bit != @bit)
   }
 
   received.size
+}
+
+// The claims above are written in these terms.
+
+pub spec fn Checksum.accepts(self, word: [Bool]) -> Bool {
+  word.size == @size and position_sum(word) % (@size + 1) == @remainder
+}
+
+// Whether this slip turns some codeword into these bits.
+pub spec fn Checksum.is_explanation(self, actual: Slip, received: [Bool]) -> Bool {
+  actual.is_possible_in(received) and @accepts(actual.undone(received))
+}
+
+pub spec fn position_sum(bits: [Bool]) -> Int {
+  claim result >= 0
+
+  last = bits.last() else return 0
+  position_sum(bits[..bits.size - 1]) + if last { bits.size } else { 0 }
+}
+
+pub spec fn ones_in(bits: [Bool]) -> Int { bits.count(bit => bit) }
+
+spec fn opposites_in(bits: [Bool], bit: Bool) -> Int {
+  if bit { bits.size - ones_in(bits) } else { ones_in(bits) }
 }

@@ -27,6 +27,7 @@ pub fn Slip.is_possible_in(self, received: [Bool]) -> Bool {
 // Returns the bits as they were before this slip.
 pub fn Slip.undo(self, received: [Bool]) -> List<Bool> {
   require @is_possible_in(received)
+  claim result == @undone(received)
 
   match @kind {
     :dropped => received[..@at] + [@bit] + received[@at..]
@@ -47,3 +48,13 @@ pub fn Slip.original_bit(self, received: [Bool], at: Size) -> Bool {
 // slips can't be repaired, but knowing of them keeps them from being misread as one in a block and
 // one in the marker beside it.
 pub const max_size_change = 2
+
+// What `undo` returns, for use in claims.
+pub spec fn Slip.undone(self, received: [Bool]) -> [Bool] {
+  if not @is_possible_in(received) { return received }
+  if @kind is :extra {
+    received[..@at] + received[@at + 1..]
+  } else {
+    received[..@at] + [@bit] + received[@at..]
+  }
+}

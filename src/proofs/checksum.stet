@@ -1,0 +1,66 @@
+// Why the sum of positions reveals a slip.
+
+part of checksum
+
+// A new bit adds its own position if it's a 1, and moves each later 1 along by one.
+proof fn sum_with_bit(before: [Bool], bit: Bool, after: [Bool]) {
+  decreases after.size
+  claim position_sum(before + [bit] + after)
+    == position_sum(before + after) + ones_in(after) + if bit { before.size + 1 } else { 0 }
+
+  if after.size > 0 {
+    shorter = after[..after.size - 1]
+    sum_with_bit(before, bit, shorter)
+    prove (before + [bit] + after)[..before.size + after.size] == before + [bit] + shorter
+    prove (before + after)[..before.size + after.size - 1] == before + shorter
+  }
+}
+
+// A sum that has moved by at most the modulus shows how far it moved.
+proof fn change_shows(sum: Int, change: Int, modulus: Int) {
+  require sum >= 0, modulus > 0, -modulus < change <= modulus
+  claim (sum % modulus - (sum + change)).floor_mod(modulus)
+    == if change <= 0 { -change } else { modulus - change }
+}
+
+proof fn clue_is_right(checksum: Checksum, actual: Slip, received: [Bool], sums: Sums, clue: Clue) {
+  require checksum.is_explanation(actual, received)
+  require sums.ones == ones_in(received), sums.positions == position_sum(received)
+  require checksum.clue(actual.kind, received, sums) returns _
+  require checksum.clue(actual.kind, received, sums) == clue
+  claim clue.bit == actual.bit
+  claim clue.opposites_before == opposites_in(received[..actual.at], actual.bit)
+
+  before = received[..actual.at]
+  after = received[actual.at + Int(actual.kind is :extra)..]
+  sent_sum = position_sum(actual.undone(received))
+  prove received
+    == if actual.kind is :extra { before + [actual.bit] + after } else { before + after }
+  prove sums.ones == ones_in(before) + ones_in(after) + Int(actual.kind is :extra and actual.bit)
+  sum_with_bit(before, actual.bit, after)
+  change_shows(sent_sum, sums.positions - sent_sum, checksum.size + 1)
+  run_of_one_bit(before, actual.bit)
+  run_of_one_bit(after, actual.bit)
+}
+
+proof fn run_of_one_bit(run: [Bool], bit: Bool) {
+  claim opposites_in(run, bit) >= 0
+  claim if opposites_in(run, bit) == 0 {
+    every at in 0..run.size { run[at] == bit }
+  }
+}
+
+// It makes no difference where in a run of equal bits one is put back or taken out.
+proof fn same_run_same_repair(first: Slip, later: Slip, received: [Bool]) {
+  require first.kind == later.kind, first.bit == later.bit, first.at <= later.at
+  require later.is_possible_in(received)
+  require opposites_in(received[..first.at], first.bit)
+    == opposites_in(received[..later.at], first.bit)
+  claim first.is_possible_in(received) and first.undone(received) == later.undone(received)
+
+  run = received[first.at..later.at]
+  prove received[..later.at] == received[..first.at] + run
+  run_of_one_bit(run, first.bit)
+  prove every at in first.at..later.at { received[at] == run[at - first.at] }
+  prove every at in first.at..later.at { received[at] == first.bit }
+}
