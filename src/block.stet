@@ -7,7 +7,9 @@
 //   position  1 2 3 4 5 6 7 8 9 ...
 //   holds     c c p c p p p c p ...
 
-import ./checksum { Checksum, Sums }
+part proofs/block
+
+import ./checksum { Checksum, Sums, position_sum }
 import ./slip { Slip }
 
 // This keeps a block's sum of positions within 64 bits.
@@ -20,8 +22,10 @@ const default_remainder = 1
 pub type BlockCode {
   pub readonly payload_size: Size,
   check_count: Size,
-  internal checksum: Checksum,
+  internal readonly checksum: Checksum,
 }
+  claim @checksum.size == @payload_size + @check_count and @check_count >= 1
+  claim pow2(@check_count - 1) <= @checksum.size < pow2(@check_count)
 
 pub type CodeError = payload_size_out_of_range | remainder_out_of_range
 
@@ -57,7 +61,11 @@ pub fn BlockCode.new(payload_size: Int, remainder: Int = default_remainder) -> B
   if not (1 <= payload_size <= max_payload_size) { fail :payload_size_out_of_range }
 
   var check_count = 1
-  while (1 << check_count) <= payload_size + check_count { check_count += 1 }
+  while check_position(check_count) <= payload_size + check_count {
+    invariant check_count >= 1 and pow2(check_count - 1) <= payload_size + check_count
+
+    check_count += 1
+  }
 
   size = payload_size + check_count
   if not (0 <= remainder <= size) { fail :remainder_out_of_range }
@@ -68,6 +76,9 @@ pub fn BlockCode.new(payload_size: Int, remainder: Int = default_remainder) -> B
 pub fn BlockCode.size(self) -> Size { @checksum.size }
 
 pub fn BlockCode.encode(self, payload: [Bool]) -> List<Bool> fails WrongPayloadSize {
+  claim fails == (payload.size != @payload_size)
+  claim if succeeds { @is_block(result) and @payload_of(result) == payload }
+
   if payload.size != @payload_size {
     fail WrongPayloadSize { size: payload.size, per_block: @payload_size }
   }
@@ -81,6 +92,19 @@ pub fn BlockCode.encode(self, payload: [Bool]) -> List<Bool> fails WrongPayloadS
 //
 // Worse damage isn't always noticed, since it can leave what one slip would leave of another block.
 pub fn BlockCode.decode(self, received: [Bool]) -> DecodedBlock fails Unrepairable {
+  claim if @is_block(received) {
+    succeeds and result.payload == @payload_of(received) and result.repair is none
+  }
+
+  claim every actual: Slip {
+    if actual.is_possible_in(received) and @is_block(actual.undone(received)) {
+      succeeds
+        and result.payload == @payload_of(actual.undone(received))
+        and result.repair is some(found)
+        and found.undone(received) == actual.undone(received)
+    }
+  }
+
   repair = @find_repair(received)
   if not @has_valid_checks(received, repair) { fail Unrepairable {} }
 
@@ -105,8 +129,19 @@ fn BlockCode.find_repair(self, received: [Bool]) -> Slip? fails Unrepairable {
 // The encoder never writes a number above the block's size in its check bits. Some codewords have
 // one there, and since they can't have been sent, they're a sign of worse damage than one slip.
 internal fn BlockCode.has_valid_checks(self, received: [Bool], repair: Slip?) -> Bool {
+  spec block = repaired(received, repair)
+
+  claim if block.size == @size() and is_possible(received, repair) {
+    result == (check_total(block, @check_count) <= @size())
+  }
+
   var total = 0
   for check in 0..@check_count {
+    invariant if block.size == @size() and is_possible(received, repair) {
+      total == check_total(block, check)
+    }
+
+    proof pow2_grows(check, @check_count - 1)
     position = check_position(check)
     bit = match repair {
       some(found) => found.original_bit(received, position - 1)
@@ -120,14 +155,30 @@ internal fn BlockCode.has_valid_checks(self, received: [Bool], repair: Slip?) ->
 }
 
 // Positions count from 1, so this is also the index of the payload bit that follows the check bit.
-fn check_position(check: Size) -> Size { 1 << check }
+fn check_position(check: Size) -> Size {
+  claim result == pow2(check)
+
+  proof pow2_is_shift(check)
+  1 << check
+}
 
 // Returns a block that has this payload, and 0 for every check bit.
 fn BlockCode.spread(self, payload: [Bool]) -> List<Bool> {
+  require payload.size == @payload_size
+  claim result.size == @size() and @payload_of(result) == payload
+  claim check_total(result, @check_count) == 0
+
   var block = List<Bool>(), placed = 0
   block.reserve(@size())
   for check in 0..@check_count {
+    invariant block.size == placed + check and block.size == min(pow2(check) - 1, @size())
+    invariant 0 <= placed <= payload.size
+    invariant payload_in(block, check) == payload[..placed] and check_total(block, check) == 0
+
     run_end = min(placed + check_position(check) - 1, payload.size)
+    proof pow2_grows(check, @check_count - 1)
+    proof payload_room_grows(check + 1, @check_count - 1)
+    proof with_next_run(block, payload[placed..run_end], check)
     block.push(false)
     block.extend(payload[placed..run_end])
     placed = run_end
@@ -138,10 +189,24 @@ fn BlockCode.spread(self, payload: [Bool]) -> List<Bool> {
 
 // Sets the check bits whose positions add up to `total`.
 fn BlockCode.set_checks(self, edit block: List<Bool>, total: Int) {
+  proved require block.size == @size(), check_total(block, @check_count) == 0, 0 <= total <= @size()
+  claim block.size == @size() and @payload_of(block) == @payload_of(old block)
+  claim check_total(block, @check_count) == total
+  claim position_sum(block) == position_sum(old block) + total
+
   var left = total
   for check in reverse 0..@check_count {
+    invariant block.size == @size() and @payload_of(block) == @payload_of(old block)
+    invariant 0 <= left < pow2(check) and check_total(block, check) == 0
+    invariant check_total(block, @check_count) == total - left
+    invariant position_sum(block) == position_sum(old block) + total - left
+
+    proof pow2_grows(check, @check_count - 1)
     position = check_position(check)
     if left >= position {
+      proof with_check_set(block, check, check)
+      proof with_check_set(block, check, @check_count)
+      proof sum_with_bit_set(block, position - 1)
       block[position - 1] = true
       left -= position
     }
@@ -150,12 +215,50 @@ fn BlockCode.set_checks(self, edit block: List<Bool>, total: Int) {
 
 // Returns a block's payload.
 fn BlockCode.gather(self, block: [Bool]) -> List<Bool> {
+  claim result == @payload_of(block)
+
   var payload = List<Bool>()
   payload.reserve(@payload_size)
   for check in 0..@check_count {
+    invariant payload == payload_in(block, check)
+
     position = check_position(check)
     payload.extend(block[position..min(2 * position - 1, block.size)])
   }
 
   payload
+}
+
+// The claims above are written in these terms.
+
+// Whether the encoder could have written these bits.
+pub spec fn BlockCode.is_block(self, bits: [Bool]) -> Bool {
+  @checksum.accepts(bits) and check_total(bits, @check_count) <= @size()
+}
+
+pub spec fn BlockCode.payload_of(self, block: [Bool]) -> [Bool] { payload_in(block, @check_count) }
+
+// The runs of payload that follow the first `count` check bits.
+spec fn payload_in(block: [Bool], count: Int) -> [Bool] {
+  if count <= 0 { return [] }
+  payload_in(block, count - 1)
+    + block[min(pow2(count - 1), block.size)..min(pow2(count) - 1, block.size)]
+}
+
+// What the first `count` check bits add to the sum of positions.
+spec fn check_total(block: [Bool], count: Int) -> Int {
+  claim 0 <= result < pow2(count)
+
+  if count <= 0 { return 0 }
+  position = pow2(count - 1)
+  check_total(block, count - 1)
+    + if position <= block.size and block[position - 1] { position } else { 0 }
+}
+
+pub spec fn repaired(received: [Bool], repair: Slip?) -> [Bool] {
+  if repair is some(found) { found.undone(received) } else { received }
+}
+
+spec fn is_possible(received: [Bool], repair: Slip?) -> Bool {
+  if repair is some(found) { found.is_possible_in(received) } else { true }
 }
