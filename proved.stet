@@ -32,3 +32,15 @@ pub fn survives_an_extra_bit(code: BlockCode, payload: [Bool], at: Size, bit: Bo
   decoded = code.decode(received)
   decoded.payload == payload and decoded.repair is some(found) and found.undo(received) == sent
 }
+
+// Whatever bits are accepted, making the reported repair gives what the encoder would have sent.
+pub fn accepts_only_near_blocks(code: BlockCode, received: [Bool]) -> Bool {
+  claim succeeds and result
+
+  decoded = code.decode(received) catch _ { return true }
+  mended = if decoded.repair is some(found) { found.undo(received) } else { copy received }
+  proof block.block_has_full_payload(code, mended)
+  sent = code.encode(decoded.payload)
+  proof block.payload_has_one_block(code, sent, mended)
+  sent == mended
+}

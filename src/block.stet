@@ -9,7 +9,7 @@
 
 part proofs/block
 
-import ./checksum { Checksum, Sums, position_sum }
+import ./checksum { Checksum, Sums, ones_in, position_sum }
 import ./slip { Slip }
 
 // This keeps a block's sum of positions within 64 bits.
@@ -58,6 +58,11 @@ pub data DecodedBlock { payload: List<Bool>, repair: Slip? }
 // Returns the code with the shortest blocks that hold this many bits of payload.
 pub fn BlockCode.new(payload_size: Int, remainder: Int = default_remainder) -> BlockCode
     fails CodeError {
+  claim if 1 <= payload_size <= max_payload_size and 0 <= remainder <= payload_size { succeeds }
+  claim if succeeds {
+    result.payload_size == payload_size and result.checksum.remainder == remainder
+  }
+
   if not (1 <= payload_size <= max_payload_size) { fail :payload_size_out_of_range }
 
   var check_count = 1
@@ -103,6 +108,12 @@ pub fn BlockCode.decode(self, received: [Bool]) -> DecodedBlock fails Unrepairab
         and result.repair is some(found)
         and found.undone(received) == actual.undone(received)
     }
+  }
+
+  claim if succeeds {
+    is_possible(received, result.repair)
+      and @is_block(repaired(received, result.repair))
+      and result.payload == @payload_of(repaired(received, result.repair))
   }
 
   repair = @find_repair(received)

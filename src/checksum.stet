@@ -75,7 +75,7 @@ pub fn Checksum.find_slip(self, kind: SlipKind, received: [Bool]) -> Slip? {
     }
   }
 
-  claim if result is some(found) { found.kind == kind and found.is_possible_in(received) }
+  claim if result is some(found) { @is_explanation(found, received) }
 
   sums = Sums.of(received)
   clue = @clue(kind, received, sums)
@@ -89,12 +89,20 @@ pub fn Checksum.find_slip(self, kind: SlipKind, received: [Bool]) -> Slip? {
     same_run_same_repair(slip, actual, received)
   }
 
+  prove if slip.is_possible_in(received) { @is_explanation(slip, received) } by {
+    clue_gives_codeword(self, slip, received, sums, clue)
+  }
+
   if slip.is_possible_in(received) { slip } else { none }
 }
 
 // Returns the first index that has the right number of opposite bits before it.
 fn Clue.place_in(self, received: [Bool]) -> Size {
   claim result <= received.size
+  claim if 0 <= @opposites_before <= opposites_in(received, @bit) {
+    opposites_in(received[..result], @bit) == @opposites_before
+  }
+
   claim every place in 0..=received.size {
     if opposites_in(received[..place], @bit) == @opposites_before {
       result <= place and opposites_in(received[..result], @bit) == @opposites_before
@@ -104,6 +112,7 @@ fn Clue.place_in(self, received: [Bool]) -> Size {
   var opposites = 0
   for at, bit in received {
     invariant opposites == opposites_in(received[..at], @bit)
+    invariant if @opposites_before >= 0 { opposites <= @opposites_before }
     invariant every place in 0..at { opposites_in(received[..place], @bit) != @opposites_before }
 
     if opposites == @opposites_before { return at }

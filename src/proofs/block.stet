@@ -55,3 +55,66 @@ proof fn sum_with_bit_set(block: [Bool], at: Int) {
     prove block.with_item_at(at, true)[..last] == block[..last]
   }
 }
+
+// Where the runs that follow the first `count` check bits end.
+spec fn runs_end(block: [Bool], count: Int) -> Int { min(pow2(count) - 1, block.size) }
+
+proof fn payload_fills_the_rest(block: [Bool], count: Int) {
+  require count >= 0, count == 0 or pow2(count - 1) <= block.size
+  decreases count
+  claim payload_in(block, count).size == runs_end(block, count) - count
+
+  if count > 0 { payload_fills_the_rest(block, count - 1) }
+}
+
+proof fn sum_of_joined(before: [Bool], after: [Bool]) {
+  decreases after.size
+  claim position_sum(before + after)
+    == position_sum(before) + position_sum(after) + before.size * ones_in(after)
+
+  if after.size > 0 {
+    shorter = after[..after.size - 1]
+    sum_of_joined(before, shorter)
+    prove (before + after)[..before.size + after.size - 1] == before + shorter
+  }
+}
+
+// Two words with the same payload can only differ in their check bits, whose total shows which.
+proof fn only_checks_differ(a: [Bool], b: [Bool], count: Int) {
+  require a.size == b.size, count >= 0, count == 0 or pow2(count - 1) <= a.size
+  require payload_in(a, count) == payload_in(b, count)
+  decreases count
+
+  spec end = runs_end(a, count)
+
+  claim position_sum(a[..end]) - check_total(a, count)
+    == position_sum(b[..end]) - check_total(b, count)
+  claim if check_total(a, count) == check_total(b, count) { a[..end] == b[..end] }
+
+  if count > 0 {
+    at = pow2(count - 1) - 1
+    run = a[at + 1..end]
+    payload_fills_the_rest(a, count - 1)
+    payload_fills_the_rest(b, count - 1)
+    prove payload_in(a, count - 1) == payload_in(b, count - 1) and run == b[at + 1..end]
+    only_checks_differ(a, b, count - 1)
+    prove a[..end] == a[..at] + [a[at]] + run and b[..end] == b[..at] + [b[at]] + run
+    sum_of_joined(a[..at] + [a[at]], run)
+    sum_of_joined(b[..at] + [b[at]], run)
+  }
+}
+
+pub proof fn block_has_full_payload(code: BlockCode, block: [Bool]) {
+  require code.is_block(block)
+  claim code.payload_of(block).size == code.payload_size
+
+  payload_fills_the_rest(block, code.check_count)
+}
+
+pub proof fn payload_has_one_block(code: BlockCode, a: [Bool], b: [Bool]) {
+  require code.is_block(a), code.is_block(b), code.payload_of(a) == code.payload_of(b)
+  claim a == b
+
+  only_checks_differ(a, b, code.check_count)
+  prove check_total(a, code.check_count) == check_total(b, code.check_count)
+}

@@ -43,6 +43,43 @@ proof fn clue_is_right(checksum: Checksum, actual: Slip, received: [Bool], sums:
   run_of_one_bit(after, actual.bit)
 }
 
+// The converse: following a clue always leads to a codeword.
+proof fn clue_gives_codeword(
+  checksum: Checksum,
+  found: Slip,
+  received: [Bool],
+  sums: Sums,
+  clue: Clue,
+) {
+  require found.is_possible_in(received), found.undone(received).size == checksum.size
+  require sums.ones == ones_in(received), sums.positions == position_sum(received)
+  require checksum.clue(found.kind, received, sums) returns _
+  require checksum.clue(found.kind, received, sums) == clue, found.bit == clue.bit
+  require if 0 <= clue.opposites_before <= opposites_in(received, clue.bit) {
+    opposites_in(received[..found.at], clue.bit) == clue.opposites_before
+  }
+
+  claim checksum.is_explanation(found, received)
+
+  before = received[..found.at]
+  after = received[found.at + Int(found.kind is :extra)..]
+  prove received == if found.kind is :extra { before + [found.bit] + after } else { before + after }
+  prove sums.ones == ones_in(before) + ones_in(after) + Int(found.kind is :extra and found.bit)
+  sum_with_bit(before, found.bit, after)
+  shortfall_mends(
+    sums.positions,
+    position_sum(found.undone(received)),
+    checksum.remainder,
+    checksum.size + 1,
+  )
+}
+
+proof fn shortfall_mends(sum: Int, mended: Int, remainder: Int, modulus: Int) {
+  require 0 <= remainder < modulus, mended >= 0
+  require [0, modulus].has(sum + (remainder - sum).floor_mod(modulus) - mended)
+  claim mended % modulus == remainder
+}
+
 proof fn run_of_one_bit(run: [Bool], bit: Bool) {
   claim opposites_in(run, bit) >= 0
   claim if opposites_in(run, bit) == 0 {
