@@ -51,6 +51,14 @@ fn Decoder.judge(self, extents: Extents, is_framed: Bool) -> Part {
 
 // Each item is one reading's payload for a block, or none if that reading can't repair it.
 fn agreed_payload(payloads: [List<Bool>?]) -> List<Bool>? {
+  claim if result is not none {
+    every payload in payloads { payload == result }
+  }
+
+  claim if not payloads.is_empty() and payloads.all(payload => payload == payloads[0]) {
+    result == payloads[0]
+  }
+
   if payloads.is_empty() or payloads.any(payload => payload != payloads[0]) { return none }
   payloads[0]
 }

@@ -50,6 +50,8 @@ pub Ambiguous is Shown {
 
 // Returns the whole stream's payload, unless some of it is in doubt.
 pub fn Report.payload(self) -> List<Bool> fails Ambiguous {
+  claim succeeds == @parts.all(part => part is :certain(_))
+
   var payload = List<Bool>()
   for part in @parts {
     match part {
