@@ -1,13 +1,22 @@
 # Notes
 
 ## Open questions
-- SPEC.md doesn't say when two readings "fit equally well". Here it means that they need the same number of slips, where a slip is one dropped or extra bit.
-- SPEC.md doesn't say what becomes of damage that's worse than one slip in a block. Here it's reported, and decoding picks up again after it.
+- SPEC.md doesn't say when two readings "fit equally well". Here it means that they need the same number of slips, where a slip is one dropped or extra bit. The details are under "Other rules".
+- SPEC.md doesn't say what becomes of damage that's worse than one slip in a block. Here it's reported where it shows, and decoding picks up again after it. It doesn't always show, and the stream has no CRC or block numbers that would catch the rest. Should it?
 
 ## Rules that must always hold
 1. If I know where a block starts and ends, and it lost or gained at most one bit, I get its exact payload.
 2. A block is never accepted unless it's within one slip of what the encoder writes for that payload.
 3. An undamaged stream gives me back what was sent, with no repairs and nothing uncertain.
 4. When two readings of a stream fit equally well and disagree about a block, I'm never given one of them as the answer.
-5. I'm told of every repair, and undoing it gives the bits that were sent.
-6. Damage in one place doesn't cost me the rest of the stream.
+5. I'm told of every repair to the blocks that I'm given, and to the markers between them.
+6. Damage in one place doesn't cost me the rest of the stream, so long as its markers can be told from its blocks.
+
+## Other rules
+- A reading may give a block or a marker up to two bits more or fewer than it was sent with. A marker costs the slips that it needs, so a flipped bit costs two. A block that can't be repaired costs the fewest that its size allows, which is two or three.
+- In place of a block, a reading may skip any number of bits. That costs three slips, and two more for each block and marker's length that it skips.
+- If any best reading skips bits, or two of them count different numbers of blocks, the stretch is lost between the nearest block starts that they all share. In a stream that repeats and mimics its own marker, they may share none.
+- A block beside a lost stretch is uncertain, even if it's intact. So is a repaired block beside a marker with more than one slip.
+- An empty payload is an empty stream. An empty message of bytes takes one block.
+- A block holds at most 2^31 bits of payload, which keeps its sum of positions within 64 bits.
+- A marker needs both a 0 and a 1.
