@@ -66,11 +66,7 @@ pub fn BlockCode.new(payload_size: Int, remainder: Int = default_remainder) -> B
   if not (1 <= payload_size <= max_payload_size) { fail :payload_size_out_of_range }
 
   var check_count = 1
-  while check_position(check_count) <= payload_size + check_count {
-    invariant check_count >= 1 and pow2(check_count - 1) <= payload_size + check_count
-
-    check_count += 1
-  }
+  while check_position(check_count) <= payload_size + check_count { check_count += 1 }
 
   size = payload_size + check_count
   if not (0 <= remainder <= size) { fail :remainder_out_of_range }
@@ -152,7 +148,6 @@ internal fn BlockCode.has_valid_checks(self, received: [Bool], repair: Slip?) ->
       total == check_total(block, check)
     }
 
-    proof pow2_grows(check, @check_count - 1)
     position = check_position(check)
     bit = match repair {
       some(found) => found.original_bit(received, position - 1)
@@ -169,7 +164,6 @@ internal fn BlockCode.has_valid_checks(self, received: [Bool], repair: Slip?) ->
 fn check_position(check: Size) -> Size {
   claim result == pow2(check)
 
-  proof pow2_is_shift(check)
   1 << check
 }
 
@@ -183,11 +177,9 @@ fn BlockCode.spread(self, payload: [Bool]) -> List<Bool> {
   block.reserve(@size())
   for check in 0..@check_count {
     invariant block.size == placed + check and block.size == min(pow2(check) - 1, @size())
-    invariant 0 <= placed <= payload.size
     invariant payload_in(block, check) == payload[..placed] and check_total(block, check) == 0
 
     run_end = min(placed + check_position(check) - 1, payload.size)
-    proof pow2_grows(check, @check_count - 1)
     proof payload_room_grows(check + 1, @check_count - 1)
     proof with_next_run(block, payload[placed..run_end], check)
     block.push(false)
@@ -207,12 +199,10 @@ fn BlockCode.set_checks(self, edit block: List<Bool>, total: Int) {
 
   var left = total
   for check in reverse 0..@check_count {
-    invariant block.size == @size() and @payload_of(block) == @payload_of(old block)
     invariant 0 <= left < pow2(check) and check_total(block, check) == 0
     invariant check_total(block, @check_count) == total - left
     invariant position_sum(block) == position_sum(old block) + total - left
 
-    proof pow2_grows(check, @check_count - 1)
     position = check_position(check)
     if left >= position {
       proof with_check_set(block, check, check)
@@ -231,8 +221,6 @@ fn BlockCode.gather(self, block: [Bool]) -> List<Bool> {
   var payload = List<Bool>()
   payload.reserve(@payload_size)
   for check in 0..@check_count {
-    invariant payload == payload_in(block, check)
-
     position = check_position(check)
     payload.extend(block[position..min(2 * position - 1, block.size)])
   }

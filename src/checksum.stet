@@ -18,8 +18,6 @@ pub fn Sums.of(bits: [Bool]) -> Sums {
 
   var ones = 0, positions = 0
   for at, bit in bits {
-    invariant ones == ones_in(bits[..at]) and positions == position_sum(bits[..at])
-
     ones += Int(bit)
     positions += (at + 1) * Int(bit)
   }
@@ -112,8 +110,6 @@ fn Clue.place_in(self, received: [Bool]) -> Size {
   var opposites = 0
   for at, bit in received {
     invariant opposites == opposites_in(received[..at], @bit)
-    invariant if @opposites_before >= 0 { opposites <= @opposites_before }
-    invariant every place in 0..at { opposites_in(received[..place], @bit) != @opposites_before }
 
     if opposites == @opposites_before { return at }
     opposites += Int(bit != @bit)

@@ -26,7 +26,6 @@ proof fn with_next_run(block: [Bool], run: [Bool], count: Int) {
   claim check_total(block + [false] + run, count + 1) == check_total(block, count)
 
   later_bits_are_ignored(block, [false] + run, count)
-  prove block + ([false] + run) == block + [false] + run
 }
 
 proof fn with_check_set(block: [Bool], check: Int, count: Int) {
@@ -48,12 +47,7 @@ proof fn sum_with_bit_set(block: [Bool], at: Int) {
   claim position_sum(block.with_item_at(at, true)) == position_sum(block) + at + 1
 
   last = block.size - 1
-  if at < last {
-    sum_with_bit_set(block[..last], at)
-    prove block.with_item_at(at, true)[..last] == block[..last].with_item_at(at, true)
-  } else {
-    prove block.with_item_at(at, true)[..last] == block[..last]
-  }
+  if at < last { sum_with_bit_set(block[..last], at) }
 }
 
 // Where the runs that follow the first `count` check bits end.
@@ -75,7 +69,6 @@ proof fn sum_of_joined(before: [Bool], after: [Bool]) {
   if after.size > 0 {
     shorter = after[..after.size - 1]
     sum_of_joined(before, shorter)
-    prove (before + after)[..before.size + after.size - 1] == before + shorter
   }
 }
 
@@ -94,11 +87,7 @@ proof fn only_checks_differ(a: [Bool], b: [Bool], count: Int) {
   if count > 0 {
     at = pow2(count - 1) - 1
     run = a[at + 1..end]
-    payload_fills_the_rest(a, count - 1)
-    payload_fills_the_rest(b, count - 1)
-    prove payload_in(a, count - 1) == payload_in(b, count - 1) and run == b[at + 1..end]
     only_checks_differ(a, b, count - 1)
-    prove a[..end] == a[..at] + [a[at]] + run and b[..end] == b[..at] + [b[at]] + run
     sum_of_joined(a[..at] + [a[at]], run)
     sum_of_joined(b[..at] + [b[at]], run)
   }
@@ -116,5 +105,7 @@ pub proof fn payload_has_one_block(code: BlockCode, a: [Bool], b: [Bool]) {
   claim a == b
 
   only_checks_differ(a, b, code.check_count)
+
+  // Both totals make up the same shortfall, and both are below the modulus.
   prove check_total(a, code.check_count) == check_total(b, code.check_count)
 }

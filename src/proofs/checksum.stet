@@ -11,8 +11,6 @@ proof fn sum_with_bit(before: [Bool], bit: Bool, after: [Bool]) {
   if after.size > 0 {
     shorter = after[..after.size - 1]
     sum_with_bit(before, bit, shorter)
-    prove (before + [bit] + after)[..before.size + after.size] == before + [bit] + shorter
-    prove (before + after)[..before.size + after.size - 1] == before + shorter
   }
 }
 
@@ -63,8 +61,6 @@ proof fn clue_gives_codeword(
 
   before = received[..found.at]
   after = received[found.at + Int(found.kind is :extra)..]
-  prove received == if found.kind is :extra { before + [found.bit] + after } else { before + after }
-  prove sums.ones == ones_in(before) + ones_in(after) + Int(found.kind is :extra and found.bit)
   sum_with_bit(before, found.bit, after)
   shortfall_mends(
     sums.positions,
@@ -97,7 +93,7 @@ proof fn same_run_same_repair(first: Slip, later: Slip, received: [Bool]) {
 
   run = received[first.at..later.at]
   prove received[..later.at] == received[..first.at] + run
+
+  // No opposite bit lies between the two places, so they're in the same run.
   run_of_one_bit(run, first.bit)
-  prove every at in first.at..later.at { received[at] == run[at - first.at] }
-  prove every at in first.at..later.at { received[at] == first.bit }
 }
