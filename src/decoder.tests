@@ -1,59 +1,63 @@
 import random
-import ./helpers { Fault, all_slips, all_words, bits, damaged, edit_distance, random_bits }
-import ./model { Piece, best_readings, payload_of }
+import ./helpers {
+  Fault, all_slips, all_words, bits, damaged, edit_distance, random_bits, random_fault,
+}
+import ./model_report { Model }
 import ./stream { StreamCode }
 
-// Compares the blocks up to the first lost stretch, since the later ones have no numbers.
-fn agrees_with_model(code: StreamCode, received: [Bool]) -> Bool {
-  parts = code.decode(received).parts
-  readings = best_readings(code.block, bits("0011"), received)
-  for index, part in parts {
-    answers =
-      Set.of(readings.map(reading => payload_of(code.block, reading[2 * index].of(received))))
-    is_before_loss = parts.get(index + 1) is some(:lost(_))
-    unframed =
-      readings.count(reading => is_repair_by_garbled_marker(code, reading, 2 * index, received))
-    is_right = match part {
-      :lost(_) => break
-      :certain(found) =>
-        answers.keys() == [some(found.payload)] and not is_before_loss and unframed < readings.size
-      :uncertain(found) => Set.of(found.candidates) == Set.of(answers.filter_map(answer => answer))
-        and (answers.size > 1 or answers.has(none) or is_before_loss or unframed > 0)
-    }
-
-    if not is_right { return false }
+// Compares the whole report: each part with its span and payloads, and each repair.
+fn agrees_with_model(code: StreamCode, pattern: Str, received: [Bool]) -> Bool {
+  var decoded = code.decode(received)
+  for edit part in decoded.parts {
+    if edit part is :uncertain(found) { found.candidates.sort() }
   }
 
-  true
+  Model { code: code.block, marker: bits(pattern), received }.allowed_reports().has(decoded)
 }
 
-fn is_repair_by_garbled_marker(
-  code: StreamCode,
-  reading: [Piece],
-  at: Int,
-  received: [Bool],
-) -> Bool {
-  reading[at].of(received).size != code.block.size()
-    and [at - 1, at + 1].any(
-      beside => reading.get(beside) is some(piece)
-        and edit_distance(bits("0011"), piece.of(received)) > 1
-    )
-}
-
-test "a block is certain just when it's framed and the best readings agree" (
-  payload: [Bool; 20],
-  faults: [Fault?; 3],
-) {
+test "a damaged stream's report is the model's" (payload: [Bool; 20], faults: [Fault?; 3]) {
   code = StreamCode.new(BlockCode.new(each(4, 10)), "0011")
-  expect agrees_with_model(code, damaged(code.encode(payload), faults.filter_map(fault => fault)))
+  sent = code.encode(payload)
+  expect agrees_with_model(code, "0011", damaged(sent, faults.filter_map(fault => fault)))
 }
 
 test "the same holds of pure noise, which is full of ties" {
+  set_time_limit(120s)
   code = StreamCode.new(BlockCode.new(each(1, 4, 10)), "0011")
   var rng = random.new(4)
   for round in 0..300 {
-    expect agrees_with_model(code, random_bits(edit rng, round % 60))
+    expect agrees_with_model(code, "0011", random_bits(edit rng, round % 60))
   }
+}
+
+test "the same holds of every very short stream" {
+  code = StreamCode.new(BlockCode.new(1, remainder: each(0, 1)), "010")
+  for received in all_words(each(0..=10)) { expect agrees_with_model(code, "010", received) }
+}
+
+// Generated faults seldom leave much of a stream after a lost stretch, so this counts the streams
+// that do, and fails if a change leaves it with too few.
+test "the same holds of longer streams, which go on after a lost stretch" {
+  set_time_limit(120s)
+  (size, remainder, pattern) =
+    each((4, 1, "0011"), (5, 9, "001011"), (8, 1, "01011001"), (2, 0, "0000111100110101"))
+  code = StreamCode.new(BlockCode.new(size, remainder), pattern)
+  var rng = random.new(size), repaired_after_loss = 0
+  for _ in 0..100 {
+    faults = List.filled_by(5, _ => random_fault(edit rng))
+    received = damaged(code.encode(random_bits(edit rng, 9 * size)), faults)
+    expect agrees_with_model(code, pattern, received)
+
+    parts = code.decode(received).parts
+    if parts.find_where(part => part is :lost(_)) is some(at)
+        and parts[at..].any(
+          part => part is :certain(found) and found.span.size() != code.block.size()
+        ) {
+      repaired_after_loss += 1
+    }
+  }
+
+  expect repaired_after_loss >= 3
 }
 
 // This knows nothing of readings or their costs. It compares what arrived with every stream of

@@ -1,4 +1,5 @@
 // Makes and damages words for the tests, without using any of the package's code.
+import arrays
 import random
 
 pub fn bits(text: Str) -> List<Bool> {
@@ -47,6 +48,18 @@ pub fn edit_distance(from: [Bool], to: [Bool]) -> Int {
 
 // The first number picks a place in the stream.
 pub type Fault = drop(u8) | add(u8, Bool) | flip(u8) | cut(u8, u8) | splice(u8, [Bool; 9])
+
+// Half of these are single slips.
+pub fn random_fault(edit rng: random.Rng) -> Fault {
+  at = u8(rng.below(256))
+  match rng.below(8) {
+    0 | 1 => :drop(at)
+    2 | 3 => :add(at, rng.below(2) == 1)
+    4 => :flip(at)
+    5 | 6 => :cut(at, u8(rng.below(16)))
+    else => :splice(at, arrays.map([0; 9], _ => rng.below(2) == 1))
+  }
+}
 
 pub fn damaged(sent: [Bool], faults: [Fault]) -> List<Bool> {
   var word = copy sent

@@ -1,0 +1,113 @@
+// A slow, plain way to turn a stream's best readings into a report, written from NOTES.md. All that
+// it shares with the decoder is the code for single blocks, which is proved.
+import ./block { BlockCode }
+import ./helpers { edit_distance, with_dropped, with_extra }
+import ./model { Piece, best_readings, payload_of }
+import ./report { CertainBlock, Part, Repair, Report, UncertainBlock }
+import ./slip { Slip }
+import ./span { Span }
+
+// A block has one piece from each best reading, in the readings' order.
+type Slot = block(List<Piece>) | lost(Span)
+
+pub data Model { code: BlockCode, marker: [Bool], received: [Bool] }
+
+// The rules don't say which best reading a report takes its spans and repairs from, so this returns
+// a report for each. Their candidates are sorted.
+pub fn Model.allowed_reports(self) -> List<Report> {
+  if @received.is_empty() { return [Report { parts: [], repairs: [] }] }
+  readings = best_readings(@code, @marker, @received)
+  slots = line_up(readings, @received.size)
+  List.filled_by(readings.size, chosen => {
+    parts = List.filled_by(slots.size, index => @part_at(slots, index, chosen))
+    Report { parts, repairs: @repairs(parts) }
+  })
+}
+
+// Cuts the stream at the block starts that all the readings share.
+fn line_up(readings: [List<Piece>], size: Int) -> List<Slot> {
+  unmarked = readings.map(reading => reading.filter(piece => piece.kind != :marker))
+  starts = unmarked[0]
+    .map(piece => piece.start)
+    .filter(start => unmarked.all(pieces => pieces.any(piece => piece.start == start)))
+
+  var slots = List<Slot>()
+  for index, start in starts {
+    next = starts.get(index + 1) else size + 1
+    rivals = unmarked.map(pieces => pieces.filter(piece => start <= piece.start < next))
+    count = rivals[0].size
+    if rivals.all(pieces => pieces.size == count and pieces.all(piece => piece.kind == :block)) {
+      for n in 0..count { slots.push(:block(rivals.map(pieces => pieces[n]))) }
+    } else {
+      slots.push(:lost(Span { start, end: min(next, size) }))
+    }
+  }
+
+  slots
+}
+
+fn Model.part_at(self, slots: [Slot], index: Int, chosen: Int) -> Part {
+  pieces = match slots[index] {
+    :lost(stretch) => return :lost(stretch)
+    :block(rivals) => rivals
+  }
+
+  own = pieces[chosen]
+  before = slots.get(index - 1)
+  after = slots.get(index + 1)
+  is_beside_loss = before is some(:lost(_)) or after is some(:lost(_))
+  is_beside_garble = (before is some(:block(earlier))
+      and @is_garbled(earlier[chosen].end, own.start))
+    or (after is some(:block(later)) and @is_garbled(own.end, later[chosen].start))
+  is_doubted = is_beside_loss or (is_beside_garble and own.end - own.start != @code.size())
+
+  answers = Set.of(Set.of(pieces).map(piece => payload_of(@code, piece.of(@received)))).keys()
+  if answers is [some(payload)] and not is_doubted {
+    return :certain(CertainBlock { span: Span { start: own.start, end: own.end }, payload })
+  }
+
+  start = pieces.map(piece => piece.start).min() else panic("there's always a reading")
+  end = pieces.map(piece => piece.end).max() else panic("there's always a reading")
+  candidates = answers.filter_map(answer => answer).sorted()
+  :uncertain(UncertainBlock { span: Span { start, end }, candidates })
+}
+
+fn Model.is_garbled(self, start: Int, end: Int) -> Bool {
+  edit_distance(@marker, @received[start..end]) > 1
+}
+
+fn Model.repairs(self, parts: [Part]) -> List<Repair> {
+  var found = List<Repair>()
+  for index, part in parts {
+    if part is :certain(current) {
+      if parts.get(index - 1) is some(:certain(previous)) {
+        between = Span { start: previous.span.end, end: current.span.start }
+        if @is_garbled(between.start, between.end) { found.push(:garbled_marker(between)) }
+        if @first_slip(@marker, between) is some(one) { found.push(:in_marker(one)) }
+      }
+
+      sent = @code.encode(current.payload) catch _ { panic("a payload fills its block") }
+      if @first_slip(sent, current.span) is some(one) { found.push(:in_block(one)) }
+    }
+  }
+
+  found
+}
+
+// Tries every slip in turn, for the first that would have turned `sent` into the bits of a span.
+fn Model.first_slip(self, sent: [Bool], extent: Span) -> Slip? {
+  arrived = @received[extent.start..extent.end]
+  for at in 0..=sent.size {
+    if at < sent.size and with_dropped(sent, at) == arrived {
+      return Slip { kind: :dropped, at: extent.start + at, bit: sent[at] }
+    }
+
+    for bit in [false, true] {
+      if with_extra(sent, at, bit) == arrived {
+        return Slip { kind: :extra, at: extent.start + at, bit }
+      }
+    }
+  }
+
+  none
+}
