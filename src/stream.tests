@@ -1,6 +1,8 @@
 import random
 import ./helpers { all_slips, bits, edit_distance, random_bits, with_dropped, with_extra }
-import ./report { Ambiguous }
+import ./report { Ambiguous, CertainBlock, Part, Repair }
+import ./slip { Slip }
+import ./span { Span }
 
 fn small_code() -> StreamCode { StreamCode.new(BlockCode.new(4), "0011") }
 
@@ -100,6 +102,46 @@ test "a block is uncertain if an equally good reading can't repair it" {
   expect second.payload == bits("1000")
 }
 
+test "repairs after an uncertain block are still reported" {
+  decoded = small_code().decode(bits("101011 0011 1000100 0011 101011 011 1010011"))
+  expect decoded.parts is [:certain(_), :uncertain(_), :certain(_), :certain(_)]
+  expect decoded.repairs.map(repair => "{repair}") == [
+    "dropped 0 before bit 3, in a block",
+    "dropped 0 before bit 24, in a block",
+    "dropped 0 before bit 27, in a marker",
+  ]
+}
+
+// The line sticks at 1 for 26 bits, between two markers.
+fn around_stuck_line(before: Str, after: Str) -> Report {
+  small_code().decode(bits("{before} 0011 {"1".repeat(26)} 0011 {after}"))
+}
+
+test "repairs after a lost stretch are still reported" {
+  decoded = around_stuck_line("1010011", "1010011 0011 1010011 011 1000000 0011 10100011")
+  expect decoded.repairs.map(repair => "{repair}")
+    == ["dropped 0 before bit 59, in a marker", "extra 0 at bit 76, in a block"]
+}
+
+test "the block on each side of a lost stretch is uncertain, whether it's intact or repaired" {
+  before = each("1010011", "101011", "10100011")
+  after = each("1010011", "101011", "10100011")
+  [:certain(_), :uncertain(earlier), :lost(stretch), :uncertain(later), :certain(_)] =
+    around_stuck_line("1010011 0011 {before}", "{after} 0011 1010011").parts
+      else panic("not the right parts")
+  expect earlier.candidates == [bits("1011")] and later.candidates == [bits("1011")]
+
+  // The stretch takes in the marker that ends it.
+  expect stretch == Span { start: 15 + before.size, end: 45 + before.size }
+}
+
+test "a repaired block beside a garbled marker is uncertain, and an intact one isn't" {
+  [:certain(_), :uncertain(repaired), :certain(_)] = small_code()
+      .decode(bits("1010011 0011 101011 0110 1000000")).parts
+    else panic("not the right parts")
+  expect repaired.candidates == [bits("1011")]
+}
+
 type Burst = dropout | inserted_noise | overwritten | stuck_at(Bool)
 
 test "a burst is reported, and decoding picks up again after it" {
@@ -137,6 +179,37 @@ test "a burst is reported, and decoding picks up again after it" {
       expect recovered.has(payload[64 * index..64 * index + 64])
     }
   }
+}
+
+// In each group of ten blocks, noise takes the place of the second, and the seventh drops a bit.
+test "burst after burst costs no block or repair that's well away from them" {
+  code = StreamCode.new(BlockCode.new(64))
+  var rng = random.new(each(1..=5))
+  var received = List<Bool>(), blocks = List<Part>(), repairs = List<Repair>()
+  for index in 0..200 {
+    if index > 0 { received.extend(code.marker.bits) }
+    start = received.size
+    payload = random_bits(edit rng, 64)
+    sent = code.block.encode(payload)
+    match index % 10 {
+      1 => received.extend(random_bits(edit rng, rng.below(300)))
+      6 => {
+        // This bit starts a run in the middle of the block, so there's one place to report.
+        at = 21 + (sent[21..].find(not sent[20]) else panic("a random block has both bits"))
+        received.extend(with_dropped(sent, at))
+        repairs.push(:in_block(Slip { kind: :dropped, at: start + at, bit: sent[at] }))
+      }
+      else => received.extend(sent)
+    }
+
+    if 4 <= index % 10 <= 8 {
+      blocks.push(:certain(CertainBlock { span: Span { start, end: received.size }, payload }))
+    }
+  }
+
+  decoded = code.decode(received)
+  expect decoded.parts.filter(part => blocks.has(part)) == blocks
+  expect decoded.repairs.filter(repair => repairs.has(repair)) == repairs
 }
 
 test "a receiver that joins late finds the blocks" {
