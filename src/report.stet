@@ -51,6 +51,11 @@ pub Ambiguous is Shown {
 // Returns the whole stream's payload, unless some of it is in doubt.
 pub fn Report.payload(self) -> List<Bool> fails Ambiguous {
   claim succeeds == @parts.all(part => part is :certain(_))
+  claim if succeeds { result == @parts.flat_map(part => part.certain_bits()) }
+  claim if fails problem {
+    @parts.first_where(part => part is not :certain(_)) is some(first)
+      and problem.span == first.span()
+  }
 
   var payload = List<Bool>()
   for part in @parts {
@@ -62,4 +67,18 @@ pub fn Report.payload(self) -> List<Bool> fails Ambiguous {
   }
 
   payload
+}
+
+// The claims above are written in these terms.
+
+pub spec fn Part.certain_bits(self) -> [Bool] {
+  if self is :certain(block) { block.payload } else { [] }
+}
+
+pub spec fn Part.span(self) -> Span {
+  match self {
+    :certain(block) => block.span
+    :uncertain(block) => block.span
+    :lost(stretch) => stretch
+  }
 }
