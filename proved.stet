@@ -1,5 +1,6 @@
-// The package's promises about a block, stated with only the calls that a user makes. This file is
+// The package's promises, stated with only the calls that a user makes. This file is
 // here for its proofs, and users can't import it.
+import ./src/bit_list
 import ./src/block { BlockCode }
 import ./src/slip { Slip }
 
@@ -43,4 +44,10 @@ pub fn accepts_only_near_blocks(code: BlockCode, received: [Bool]) -> Bool {
   sent = code.encode(decoded.payload)
   proof block.payload_has_one_block(code, sent, mended)
   sent == mended
+}
+
+pub fn bytes_survive_as_bits(bytes: [u8]) -> Bool {
+  claim result
+
+  bit_list.to_bytes(bit_list.from_bytes(bytes)) == bytes
 }
