@@ -3,6 +3,7 @@
 import ./src/bit_list
 import ./src/block { BlockCode }
 import ./src/slip { Slip }
+import ./src/stream { StreamCode }
 
 pub fn survives_unharmed(code: BlockCode, payload: [Bool]) -> Bool {
   require payload.size == code.payload_size
@@ -50,4 +51,12 @@ pub fn bytes_survive_as_bits(bytes: [u8]) -> Bool {
   claim result
 
   bit_list.to_bytes(bit_list.from_bytes(bytes)) == bytes
+}
+
+pub fn stream_survives_unharmed(code: StreamCode, payload: [Bool]) -> Bool {
+  require payload.size % code.block.payload_size == 0
+  claim succeeds and result
+
+  decoded = code.decode(code.encode(payload))
+  decoded.payload() == payload and decoded.repairs.is_empty()
 }

@@ -2,6 +2,7 @@
 
 import ./block { BlockCode, DecodedBlock }
 import ./boundaries { Extents, Stretch }
+import ./layout { is_stream, stream_payload }
 import ./marker { Marker }
 import ./report { CertainBlock, Part, Repair, Report, UncertainBlock }
 import ./search { Trellis }
@@ -10,15 +11,45 @@ import ./span { Span }
 
 pub data Decoder { code: BlockCode, marker: read Marker, received: [Bool] }
 
-pub fn Decoder.decode(self) -> Report { @read_undamaged() else @search() }
+pub fn Decoder.decode(self) -> Report {
+  claim if is_stream(@code, @marker.bits, @received) {
+    result.is_clean(stream_payload(@code, @marker.bits, @received))
+  }
+
+  @read_undamaged() else @search()
+}
 
 // Only one reading can cost nothing, so if there is one, there's no need to look for its rivals.
 fn Decoder.read_undamaged(self) -> Report? {
+  spec is_undamaged = is_stream(@code, @marker.bits, @received)
+
+  claim (result is not none) == is_undamaged
+  claim if result is some(decoded) {
+    decoded.is_clean(stream_payload(@code, @marker.bits, @received))
+  }
+
+  if @received.is_empty() { return Report { parts: [], repairs: [] } }
+
+  proof if is_undamaged {
+    layout.stream_ends_with_block(@code, @marker.bits, @received)
+  }
+
   period = @code.size() + @marker.size()
   if @received.size % period != @code.size() { return none }
 
   var parts = List<Part>()
   for start in 0..@received.size by period {
+    spec done = @received[..max(start - @marker.size(), 0)]
+
+    invariant is_stream(@code, @marker.bits, done)
+    invariant parts.all(part => part is :certain(_))
+    invariant parts.flat_map(part => part.certain_bits())
+      == stream_payload(@code, @marker.bits, done)
+
+    proof if is_undamaged {
+      layout.stream_can_be_cut(@code, @marker.bits, @received, start)
+    }
+
     if start > 0 and @received[start - @marker.size()..start] != @marker.bits { return none }
     extent = Span { start, end: start + @code.size() }
     decoded = try @block_at(extent)

@@ -12,6 +12,7 @@ const max_size = 16
 // `distances` has an entry for each word of up to two bits more than the marker. Its index is the
 // word as a binary number, with a 1 in front to show its size.
 pub type Marker { pub readonly bits: List<Bool>, distances: List<u8> }
+  claim @bits.size >= min_size
 
 pub type MarkerError = not_binary | size_out_of_range | all_one_bit
 

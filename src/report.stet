@@ -71,6 +71,13 @@ pub fn Report.payload(self) -> List<Bool> fails Ambiguous {
 
 // The claims above are written in these terms.
 
+// Whether this report gives the payload, with nothing repaired and nothing in doubt.
+pub spec fn Report.is_clean(self, payload: [Bool]) -> Bool {
+  @repairs.is_empty()
+    and @parts.all(part => part is :certain(_))
+    and @parts.flat_map(part => part.certain_bits()) == payload
+}
+
 pub spec fn Part.certain_bits(self) -> [Bool] {
   if self is :certain(block) { block.payload } else { [] }
 }

@@ -3,6 +3,7 @@
 import ./bit_list
 import ./block { BlockCode, WrongPayloadSize }
 import ./decoder { Decoder }
+import ./layout { is_stream, stream_payload }
 import ./marker { Marker, MarkerError }
 import ./padding
 import ./report { Ambiguous, Report }
@@ -30,11 +31,17 @@ pub fn StreamCode.new(block: BlockCode, marker: Str = default_marker) -> StreamC
 
 // The payload has to fill a whole number of blocks.
 pub fn StreamCode.encode(self, payload: [Bool]) -> List<Bool> fails WrongPayloadSize {
+  claim fails == (payload.size % @block.payload_size != 0)
+  claim if succeeds { @is_undamaged(result) and @payload_of(result) == payload }
+
   per_block = @block.payload_size
   if payload.size % per_block != 0 { fail WrongPayloadSize { size: payload.size, per_block } }
 
   var sent = List<Bool>()
   for chunk in payload.chunks(per_block) {
+    invariant @is_undamaged(sent)
+    invariant @payload_of(sent) + _rest.remaining().flat_map(later => later) == payload
+
     if not sent.is_empty() { sent.extend(@marker.bits) }
     sent.extend(@block.encode(chunk))
   }
@@ -44,6 +51,8 @@ pub fn StreamCode.encode(self, payload: [Bool]) -> List<Bool> fails WrongPayload
 
 // Finds and repairs the blocks of a whole stream. Any bits at all get a report.
 pub fn StreamCode.decode(self, received: [Bool]) -> Report {
+  claim if @is_undamaged(received) { result.is_clean(@payload_of(received)) }
+
   Decoder { code: @block, marker: @marker, received }.decode()
 }
 
@@ -58,4 +67,14 @@ pub fn StreamCode.bytes_of(self, decoded: Report) -> List<u8> fails Ambiguous | 
   payload = decoded.payload()
   message = padding.unpad(payload, @block.payload_size) else fail BadPadding {}
   bit_list.to_bytes(message) else fail BadPadding {}
+}
+
+// The claims above are written in these terms.
+
+spec fn StreamCode.is_undamaged(self, bits: [Bool]) -> Bool {
+  is_stream(@block, @marker.bits, bits)
+}
+
+spec fn StreamCode.payload_of(self, bits: [Bool]) -> [Bool] {
+  stream_payload(@block, @marker.bits, bits)
 }
