@@ -60,3 +60,10 @@ pub fn stream_survives_unharmed(code: StreamCode, payload: [Bool]) -> Bool {
   decoded = code.decode(code.encode(payload))
   decoded.payload() == payload and decoded.repairs.is_empty()
 }
+
+pub fn message_survives_unharmed(code: StreamCode, message: [u8]) -> Bool {
+  claim succeeds and result
+
+  decoded = code.decode(code.encode_bytes(message))
+  code.bytes_of(decoded) == message and decoded.repairs.is_empty()
+}

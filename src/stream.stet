@@ -58,12 +58,23 @@ pub fn StreamCode.decode(self, received: [Bool]) -> Report {
 
 // Encodes any number of bytes, and pads them to fill the last block.
 pub fn StreamCode.encode_bytes(self, message: [u8]) -> List<Bool> {
+  claim @is_undamaged(result) and @carries(@payload_of(result), message)
+
   payload = padding.pad(bit_list.from_bytes(message), @block.payload_size)
   @encode(payload) catch _ { panic("padding fills the last block") }
 }
 
 // Returns what was given to `encode_bytes`, unless some of the stream is in doubt.
 pub fn StreamCode.bytes_of(self, decoded: Report) -> List<u8> fails Ambiguous | BadPadding {
+  spec is_certain = decoded.parts.all(part => part is :certain(_))
+  spec bits = decoded.parts.flat_map(part => part.certain_bits())
+
+  claim (fails Ambiguous) == not is_certain
+  claim if succeeds { @carries(bits, result) }
+  claim every sent: List<u8> {
+    if is_certain and @carries(bits, sent) { succeeds and result == sent }
+  }
+
   payload = decoded.payload()
   message = padding.unpad(payload, @block.payload_size) else fail BadPadding {}
   bit_list.to_bytes(message) else fail BadPadding {}
@@ -77,4 +88,12 @@ spec fn StreamCode.is_undamaged(self, bits: [Bool]) -> Bool {
 
 spec fn StreamCode.payload_of(self, bits: [Bool]) -> [Bool] {
   stream_payload(@block, @marker.bits, bits)
+}
+
+// Whether a payload is this message's bits, and then padding.
+spec fn StreamCode.carries(self, payload: [Bool], message: [u8]) -> Bool {
+  size = 8 * message.size
+  size < payload.size
+    and bit_list.spells(payload[..size], message)
+    and padding.is_padded(payload, payload[..size], @block.payload_size)
 }
