@@ -258,6 +258,6 @@ pub spec fn repaired(received: [Bool], repair: Slip?) -> [Bool] {
   if repair is some(found) { found.undone(received) } else { received }
 }
 
-spec fn is_possible(received: [Bool], repair: Slip?) -> Bool {
+pub spec fn is_possible(received: [Bool], repair: Slip?) -> Bool {
   if repair is some(found) { found.is_possible_in(received) } else { true }
 }

@@ -16,7 +16,7 @@ pub type Stretch =
 
 // `all` has every span that a best reading gives to a block. The `chosen` spans of a stream's
 // blocks all come from the same reading, so the bits between them are that reading's markers.
-pub data Extents { chosen: Span, all: List<Span> }
+pub data Extents { chosen: Span, all: List<Span> } where all.has(chosen)
 
 // Returns the shortest span that covers them all.
 pub fn Extents.covered(self) -> Span {

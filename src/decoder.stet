@@ -1,6 +1,6 @@
 // Decides what can be said of each block of a stream, and lists the repairs.
 
-import ./block { BlockCode, DecodedBlock }
+import ./block { BlockCode, DecodedBlock, is_possible, repaired }
 import ./boundaries { Extents, Stretch }
 import ./layout { is_stream, stream_payload }
 import ./marker { Marker }
@@ -16,6 +16,8 @@ pub fn Decoder.decode(self) -> Report {
     result.is_clean(stream_payload(@code, @marker.bits, @received))
   }
 
+  claim @bears_out(result.parts) and doubts_beside_losses(result.parts)
+
   @read_undamaged() else @search()
 }
 
@@ -27,6 +29,8 @@ fn Decoder.read_undamaged(self) -> Report? {
   claim if result is some(decoded) {
     decoded.is_clean(stream_payload(@code, @marker.bits, @received))
   }
+
+  claim if result is some(decoded) { @bears_out(decoded.parts) }
 
   if @received.is_empty() { return Report { parts: [], repairs: [] } }
 
@@ -42,7 +46,7 @@ fn Decoder.read_undamaged(self) -> Report? {
     spec done = @received[..max(start - @marker.size(), 0)]
 
     invariant is_stream(@code, @marker.bits, done)
-    invariant parts.all(part => part is :certain(_))
+    invariant parts.all(part => part is :certain(_)) and @bears_out(parts)
     invariant parts.flat_map(part => part.certain_bits())
       == stream_payload(@code, @marker.bits, done)
 
@@ -60,17 +64,46 @@ fn Decoder.read_undamaged(self) -> Report? {
 }
 
 fn Decoder.search(self) -> Report {
-  stretches = boundaries.find(Trellis.new(@code, @marker, @received), @received.size)
-  parts = List.filled_by(stretches.size, index => match stretches[index] {
-    :in_step(extents) => @judge(extents, @is_framed(stretches, index, extents.chosen))
-    :out_of_step(bits) => Part.lost(bits)
-  })
+  claim @bears_out(result.parts) and doubts_beside_losses(result.parts)
 
+  parts = @parts_of(boundaries.find(Trellis.new(@code, @marker, @received), @received.size))
   repairs = @repairs(parts)
   Report { parts, repairs }
 }
 
+fn Decoder.parts_of(self, stretches: [Stretch]) -> List<Part> {
+  claim result.size == stretches.size
+  claim every index, part in result {
+    match (part, stretches[index]) {
+      (:certain(found), :in_step(extents)) =>
+        found.span == extents.chosen and @all_read_as(extents, found.payload)
+      (:uncertain(_), :in_step(_)) => true
+      (:lost(lost), :out_of_step(bits)) => lost == bits
+      else => false
+    }
+  }
+
+  claim doubts_beside_losses(result)
+
+  List.filled_by(stretches.size, index => match stretches[index] {
+    :in_step(extents) => @judge(extents, @is_framed(stretches, index, extents.chosen))
+    :out_of_step(bits) => Part.lost(bits)
+  })
+}
+
 fn Decoder.judge(self, extents: Extents, is_framed: Bool) -> Part {
+  claim result is not :lost(_)
+  claim if result is :certain(found) {
+    is_framed and found.span == extents.chosen and @all_read_as(extents, found.payload)
+  }
+
+  // Agreement is enough, so a decoder that doubted everything wouldn't pass.
+  claim every agreed: List<Bool> {
+    if is_framed and @all_read_as(extents, agreed) {
+      result is :certain(found) and found.payload == agreed
+    }
+  }
+
   payloads = extents.all.map(extent => @block_at(extent)?.payload)
   if is_framed and agreed_payload(payloads) is some(payload) {
     return :certain(CertainBlock { span: extents.chosen, payload })
@@ -98,6 +131,11 @@ fn agreed_payload(payloads: [List<Bool>?]) -> List<Bool>? {
 // it. They're only believed between markers that have at most one slip each. A block beside a lost
 // stretch isn't believed even if it's intact, since the search tried every place for it.
 fn Decoder.is_framed(self, stretches: [Stretch], index: Size, extent: Span) -> Bool {
+  claim if result {
+    stretches.get(index - 1) is not some(:out_of_step(_))
+      and stretches.get(index + 1) is not some(:out_of_step(_))
+  }
+
   [index - 1, index + 1].all(beside => match stretches.get(beside) {
     none => true
     some(:out_of_step(_)) => false
@@ -135,8 +173,46 @@ fn Decoder.marker_repair(self, extent: Span) -> Repair? {
 }
 
 fn Decoder.block_at(self, extent: Span) -> DecodedBlock? {
+  claim if result is some(decoded) { @mends(extent, decoded.repair, decoded.payload) }
+  claim every payload: List<Bool> {
+    if @reads_as(extent, payload) { result is some(decoded) and decoded.payload == payload }
+  }
+
   @code.decode(@received[extent.start..extent.end]) catch _ { return none }
 }
 
 // Turns a slip's index in a block or a marker into an index in the stream.
 fn in_stream(found: Slip, extent: Span) -> Slip { Slip { ..found, at: extent.start + found.at } }
+
+// The claims above are written in these terms.
+
+// Whether this repair, if there is one, turns the bits of a span into the block for this payload.
+spec fn Decoder.mends(self, extent: Span, repair: Slip?, payload: [Bool]) -> Bool {
+  if extent.end > @received.size { return false }
+  bits = @received[extent.start..extent.end]
+  is_possible(bits, repair)
+    and @code.is_block(repaired(bits, repair))
+    and @code.payload_of(repaired(bits, repair)) == payload
+}
+
+// Whether the bits of a span are within one slip of the block for this payload.
+spec fn Decoder.reads_as(self, extent: Span, payload: [Bool]) -> Bool {
+  any repair: Slip? { @mends(extent, repair, payload) }
+}
+
+spec fn Decoder.all_read_as(self, extents: Extents, payload: [Bool]) -> Bool {
+  every extent in extents.all { @reads_as(extent, payload) }
+}
+
+// Whether the received bits bear out the payload of each certain block.
+pub spec fn Decoder.bears_out(self, parts: [Part]) -> Bool {
+  every part in parts {
+    if part is :certain(found) { @reads_as(found.span, found.payload) }
+  }
+}
+
+pub spec fn doubts_beside_losses(parts: [Part]) -> Bool {
+  every index in 1..parts.size {
+    (parts[index - 1], parts[index]) is not (:lost(_), :certain(_)) | (:certain(_), :lost(_))
+  }
+}
