@@ -17,6 +17,8 @@ pub fn Decoder.decode(self) -> Report {
   }
 
   claim @bears_out(result.parts) and doubts_beside_losses(result.parts)
+  claim @lists_every_repair(result.parts, result.repairs)
+  claim @invents_no_repair(result.parts, result.repairs)
 
   @read_undamaged() else @search()
 }
@@ -30,7 +32,9 @@ fn Decoder.read_undamaged(self) -> Report? {
     decoded.is_clean(stream_payload(@code, @marker.bits, @received))
   }
 
-  claim if result is some(decoded) { @bears_out(decoded.parts) }
+  claim if result is some(decoded) {
+    @bears_out(decoded.parts) and @lists_every_repair(decoded.parts, [])
+  }
 
   if @received.is_empty() { return Report { parts: [], repairs: [] } }
 
@@ -47,6 +51,8 @@ fn Decoder.read_undamaged(self) -> Report? {
 
     invariant is_stream(@code, @marker.bits, done)
     invariant parts.all(part => part is :certain(_)) and @bears_out(parts)
+    invariant @lists_every_repair(parts, [])
+    invariant if parts.last() is some(last) { last.span().end == start - @marker.size() }
     invariant parts.flat_map(part => part.certain_bits())
       == stream_payload(@code, @marker.bits, done)
 
@@ -65,6 +71,8 @@ fn Decoder.read_undamaged(self) -> Report? {
 
 fn Decoder.search(self) -> Report {
   claim @bears_out(result.parts) and doubts_beside_losses(result.parts)
+  claim @lists_every_repair(result.parts, result.repairs)
+  claim @invents_no_repair(result.parts, result.repairs)
 
   parts = @parts_of(boundaries.find(Trellis.new(@code, @marker, @received), @received.size))
   repairs = @repairs(parts)
@@ -145,25 +153,45 @@ fn Decoder.is_framed(self, stretches: [Stretch], index: Size, extent: Span) -> B
 }
 
 fn Decoder.repairs(self, parts: [Part]) -> List<Repair> {
+  proved require @bears_out(parts)
+  claim @lists_every_repair(parts, result) and @invents_no_repair(parts, result)
+
   var repairs = List<Repair>()
   for index, part in parts {
+    invariant every earlier in 0..index { @lists_repairs_at(parts, earlier, repairs) }
+    invariant @invents_no_repair(parts, repairs)
+
     :certain(current) = part else continue
     if @block_repair(current.span) is some(repair) { repairs.push(repair) }
 
     some(:certain(next)) = parts.get(index + 1) else continue
-    if @marker_repair(current.span.between(next.span)) is some(repair) { repairs.push(repair) }
+    between = Span { start: current.span.end, end: next.span.start }
+    if @marker_repair(between) is some(repair) { repairs.push(repair) }
   }
 
   repairs
 }
 
 fn Decoder.block_repair(self, extent: Span) -> Repair? {
+  claim every payload: List<Bool> {
+    if @reads_as(extent, payload) {
+      if result is some(repair) {
+        @is_block_repair(repair, extent, payload)
+      } else {
+        @mends(extent, none, payload)
+      }
+    }
+  }
+
   if extent.size() == @code.size() { return none }
   decoded = @block_at(extent) else panic("a certain block has been decoded before")
   :in_block(in_stream(try decoded.repair, extent))
 }
 
 fn Decoder.marker_repair(self, extent: Span) -> Repair? {
+  claim (result is none) == @is_marker(extent)
+  claim if result is some(repair) { @is_marker_repair(repair, extent) }
+
   bits = @received[extent.start..extent.end]
   if bits == @marker.bits { return none }
   match @marker.find_slip(bits) {
@@ -214,5 +242,67 @@ pub spec fn Decoder.bears_out(self, parts: [Part]) -> Bool {
 pub spec fn doubts_beside_losses(parts: [Part]) -> Bool {
   every index in 1..parts.size {
     (parts[index - 1], parts[index]) is not (:lost(_), :certain(_)) | (:certain(_), :lost(_))
+  }
+}
+
+// Whether each certain block, and each marker between two of those, is intact or has its repair.
+pub spec fn Decoder.lists_every_repair(self, parts: [Part], repairs: [Repair]) -> Bool {
+  every index in 0..parts.size { @lists_repairs_at(parts, index, repairs) }
+}
+
+spec fn Decoder.lists_repairs_at(self, parts: [Part], index: Int, repairs: [Repair]) -> Bool {
+  some(:certain(found)) = parts.get(index) else return true
+  covers_block = @mends(found.span, none, found.payload)
+    or any repair in repairs { @is_block_repair(repair, found.span, found.payload) }
+
+  some(:certain(next)) = parts.get(index + 1) else return covers_block
+  if found.span.end > next.span.start { return false }
+  between = Span { start: found.span.end, end: next.span.start }
+  covers_block
+    and (@is_marker(between) or any repair in repairs { @is_marker_repair(repair, between) })
+}
+
+// Whether each repair is the right one for a certain block, or for a marker between two of those.
+pub spec fn Decoder.invents_no_repair(self, parts: [Part], repairs: [Repair]) -> Bool {
+  every repair in repairs {
+    any index in 0..parts.size { @is_repair_at(parts, index, repair) }
+  }
+}
+
+spec fn Decoder.is_repair_at(self, parts: [Part], index: Int, repair: Repair) -> Bool {
+  some(:certain(found)) = parts.get(index) else return false
+  @is_block_repair(repair, found.span, found.payload)
+    or (parts.get(index + 1) is some(:certain(next))
+      and found.span.end <= next.span.start
+      and @is_marker_repair(repair, Span { start: found.span.end, end: next.span.start }))
+}
+
+spec fn Decoder.is_block_repair(self, repair: Repair, extent: Span, payload: [Bool]) -> Bool {
+  repair is :in_block(found)
+    and found.at >= extent.start
+    and @mends(extent, Slip { ..found, at: found.at - extent.start }, payload)
+}
+
+spec fn Decoder.is_marker_repair(self, repair: Repair, extent: Span) -> Bool {
+  if extent.end > @received.size { return false }
+  match repair {
+    :in_block(_) => false
+    :in_marker(found) => found.at >= extent.start
+      and @marker.is_explanation(
+        Slip { ..found, at: found.at - extent.start },
+        @received[extent.start..extent.end],
+      )
+    :garbled_marker(bits) => bits == extent and @is_garbled(extent)
+  }
+}
+
+spec fn Decoder.is_marker(self, extent: Span) -> Bool {
+  extent.end <= @received.size and @received[extent.start..extent.end] == @marker.bits
+}
+
+// Whether the bits of a span are more than one slip from the marker.
+spec fn Decoder.is_garbled(self, extent: Span) -> Bool {
+  extent.end <= @received.size and not @is_marker(extent) and every actual: Slip {
+    not @marker.is_explanation(actual, @received[extent.start..extent.end])
   }
 }

@@ -47,6 +47,11 @@ pub fn Marker.slips_to(self, word: u64, size: Size) -> Int {
 
 // Finds the one slip that turned the marker into these bits, if there is one.
 pub fn Marker.find_slip(self, received: [Bool]) -> Slip? {
+  claim if result is some(found) { @is_explanation(found, received) }
+  claim every actual: Slip {
+    if @is_explanation(actual, received) { result is not none }
+  }
+
   for at in 0..max(received.size, @size()) {
     guess = match received.size - @size() {
       -1 => Slip { kind: :dropped, at, bit: @bits[at] }
@@ -79,4 +84,9 @@ fn distance(marker: [Bool], index: Int) -> Int {
   }
 
   row[marker.size]
+}
+
+// Whether this slip turns the marker into these bits. It's for use in claims.
+pub spec fn Marker.is_explanation(self, actual: Slip, received: [Bool]) -> Bool {
+  actual.is_possible_in(received) and actual.undone(received) == @bits
 }

@@ -5,6 +5,9 @@ pub fn Span.size(self) -> Size { @end - @start }
 
 // Returns what lies between two spans that don't overlap.
 internal fn Span.between(self, other: Span) -> Span {
+  claim if @end <= other.start { result.start == @end and result.end == other.start }
+  claim if other.end <= @start { result.start == other.end and result.end == @start }
+
   Span { start: min(@end, other.end), end: max(@start, other.start) }
 }
 
