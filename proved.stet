@@ -67,3 +67,48 @@ pub fn message_survives_unharmed(code: StreamCode, message: [u8]) -> Bool {
   decoded = code.decode(code.encode_bytes(message))
   code.bytes_of(decoded) == message and decoded.repairs.is_empty()
 }
+
+// Whatever arrives, a certain block's bits are what the encoder writes for its payload, or else
+// making one of the reported repairs gives that. So nothing in it is ever changed unannounced.
+pub fn changes_no_block_silently(code: StreamCode, received: [Bool], index: Size) -> Bool {
+  claim succeeds and result
+
+  decoded = code.decode(received)
+  some(:certain(found)) = decoded.parts.get(index) else return true
+  start = found.span.start
+  arrived = received.slice(start, found.span.end) else return false
+  prove every other: List<Bool> {
+    if code.block.is_block(other) { code.block.payload_of(other).size == code.block.payload_size }
+  } by {
+    block.block_has_full_payload(code.block, other)
+  }
+
+  sent = code.block.encode(found.payload)
+  prove every other: List<Bool> {
+    if code.block.is_block(other) and code.block.payload_of(other) == found.payload {
+      other == sent
+    }
+  } by {
+    block.payload_has_one_block(code.block, other, sent)
+  }
+
+  arrived == sent
+    or decoded.repairs.any(
+      repair => repair is :in_block(one)
+        and one.at >= start
+        and is_undone_by(Slip { ..one, at: one.at - start }, arrived, sent)
+    )
+}
+
+fn is_undone_by(one: Slip, arrived: [Bool], sent: [Bool]) -> Bool {
+  one.is_possible_in(arrived) and one.undo(arrived) == sent
+}
+
+pub fn trusts_no_block_beside_a_loss(code: StreamCode, received: [Bool], index: Size) -> Bool {
+  claim result
+
+  parts = code.decode(received).parts
+  parts.get(index) is not some(:lost(_))
+    or (parts.get(index - 1) is not some(:certain(_))
+      and parts.get(index + 1) is not some(:certain(_)))
+}

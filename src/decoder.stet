@@ -91,6 +91,15 @@ fn Decoder.parts_of(self, stretches: [Stretch]) -> List<Part> {
     }
   }
 
+  claim every index, stretch in stretches {
+    if stretch is :in_step(extents) {
+      (result[index] is :certain(_))
+        == (@vouches_for(stretches.get(index - 1), extents.chosen)
+          and @vouches_for(stretches.get(index + 1), extents.chosen)
+          and any payload: List<Bool> { @all_read_as(extents, payload) })
+    }
+  }
+
   claim doubts_beside_losses(result)
 
   List.filled_by(stretches.size, index => match stretches[index] {
@@ -139,10 +148,9 @@ fn agreed_payload(payloads: [List<Bool>?]) -> List<Bool>? {
 // it. They're only believed between markers that have at most one slip each. A block beside a lost
 // stretch isn't believed even if it's intact, since the search tried every place for it.
 fn Decoder.is_framed(self, stretches: [Stretch], index: Size, extent: Span) -> Bool {
-  claim if result {
-    stretches.get(index - 1) is not some(:out_of_step(_))
-      and stretches.get(index + 1) is not some(:out_of_step(_))
-  }
+  claim result
+    == (@vouches_for(stretches.get(index - 1), extent)
+      and @vouches_for(stretches.get(index + 1), extent))
 
   [index - 1, index + 1].all(beside => match stretches.get(beside) {
     none => true
@@ -230,6 +238,15 @@ spec fn Decoder.reads_as(self, extent: Span, payload: [Bool]) -> Bool {
 
 spec fn Decoder.all_read_as(self, extents: Extents, payload: [Bool]) -> Bool {
   every extent in extents.all { @reads_as(extent, payload) }
+}
+
+// Whether what's on one side of a block gives no reason to doubt it.
+spec fn Decoder.vouches_for(self, beside: Stretch?, extent: Span) -> Bool {
+  some(stretch) = beside else return true
+  :in_step(neighbor) = stretch else return false
+  start = min(extent.end, neighbor.chosen.end)
+  end = max(extent.start, neighbor.chosen.start)
+  extent.end - extent.start == @code.size() or start > end or not @is_garbled(Span { start, end })
 }
 
 // Whether the received bits bear out the payload of each certain block.
