@@ -15,6 +15,9 @@ import ./slip { Slip }
 // This keeps a block's sum of positions within 64 bits.
 const max_payload_size = 1 << 31
 
+// The largest block has this many check bits.
+const max_check_count = 32
+
 // With this remainder, a line that's stuck at 0 or at 1 never looks like an intact block.
 const default_remainder = 1
 
@@ -24,6 +27,7 @@ pub type BlockCode {
   check_count: Size,
   internal readonly checksum: Checksum,
 }
+  claim 1 <= @payload_size <= max_payload_size and @check_count <= max_check_count
   claim @checksum.size == @payload_size + @check_count and @check_count >= 1
   claim pow2(@check_count - 1) <= @checksum.size < pow2(@check_count)
 
@@ -77,6 +81,8 @@ pub fn BlockCode.new(payload_size: Int, remainder: Int = default_remainder) -> B
 pub fn BlockCode.size(self) -> Size { @checksum.size }
 
 pub fn BlockCode.encode(self, payload: [Bool]) -> List<Bool> fails WrongPayloadSize {
+  claim never panics
+  claim terminates
   claim fails == (payload.size != @payload_size)
   claim if succeeds { @is_block(result) and @payload_of(result) == payload }
 
@@ -93,6 +99,8 @@ pub fn BlockCode.encode(self, payload: [Bool]) -> List<Bool> fails WrongPayloadS
 //
 // Worse damage isn't always noticed, since it can leave what one slip would leave of another block.
 pub fn BlockCode.decode(self, received: [Bool]) -> DecodedBlock fails Unrepairable {
+  claim never panics
+  claim terminates
   claim if @is_block(received) {
     succeeds and result.payload == @payload_of(received) and result.repair is none
   }
@@ -162,6 +170,7 @@ internal fn BlockCode.has_valid_checks(self, received: [Bool], repair: Slip?) ->
 
 // Positions count from 1, so this is also the index of the payload bit that follows the check bit.
 fn check_position(check: Size) -> Size {
+  require check <= max_check_count
   claim result == pow2(check)
 
   1 << check
@@ -216,6 +225,7 @@ fn BlockCode.set_checks(self, edit block: List<Bool>, total: Int) {
 
 // Returns a block's payload.
 fn BlockCode.gather(self, block: [Bool]) -> List<Bool> {
+  require block.size == @size()
   claim result == @payload_of(block)
 
   var payload = List<Bool>()

@@ -11,13 +11,19 @@ part proofs/checksum
 
 import ./slip { Slip, SlipKind }
 
+// The square of this fits in an Int, and so does the sum of this many positions.
+const max_word_size = 3_000_000_000
+
 pub data Sums { ones: Int, positions: Int }
 
 pub fn Sums.of(bits: [Bool]) -> Sums {
+  require bits.size <= max_word_size
   claim result.ones == ones_in(bits) and result.positions == position_sum(bits)
 
   var ones = 0, positions = 0
   for at, bit in bits {
+    invariant positions <= at * max_word_size
+
     ones += Int(bit)
     positions += (at + 1) * Int(bit)
   }
@@ -36,7 +42,8 @@ pub fn Sums.behind(self, bit: Bool) -> Sums {
 pub data Clue { bit: Bool, opposites_before: Int }
 
 // The rule that every codeword of `size` bits obeys.
-pub data Checksum { size: Size, remainder: Size } where 1 <= size and remainder <= size
+pub data Checksum { size: Size, remainder: Size }
+  where 1 <= size < max_word_size and remainder <= size
 
 // Returns what has to be added to a sum of positions to give it the right remainder.
 pub fn Checksum.shortfall(self, positions: Int) -> Int {

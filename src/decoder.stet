@@ -27,6 +27,8 @@ pub fn Decoder.decode(self) -> Report {
 fn Decoder.read_undamaged(self) -> Report? {
   spec is_undamaged = is_stream(@code, @marker.bits, @received)
 
+  claim never panics
+  claim terminates
   claim (result is not none) == is_undamaged
   claim if result is some(decoded) {
     decoded.is_clean(stream_payload(@code, @marker.bits, @received))

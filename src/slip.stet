@@ -36,7 +36,7 @@ pub fn Slip.undo(self, received: [Bool]) -> List<Bool> {
 }
 
 // Returns one bit of what `undo` would return, without building the rest.
-pub fn Slip.original_bit(self, received: [Bool], at: Size) -> Bool {
+pub inline fn Slip.original_bit(self, received: [Bool], at: Size) -> Bool {
   claim if @is_possible_in(received) and at < @undone(received).size {
     result == @undone(received)[at]
   }

@@ -31,6 +31,8 @@ pub fn StreamCode.new(block: BlockCode, marker: Str = default_marker) -> StreamC
 
 // The payload has to fill a whole number of blocks.
 pub fn StreamCode.encode(self, payload: [Bool]) -> List<Bool> fails WrongPayloadSize {
+  claim never panics
+  claim terminates
   claim fails == (payload.size % @block.payload_size != 0)
   claim if succeeds { @is_undamaged(result) and @payload_of(result) == payload }
 
@@ -58,6 +60,8 @@ pub fn StreamCode.decode(self, received: [Bool]) -> Report {
 
 // Encodes any number of bytes, and pads them to fill the last block.
 pub fn StreamCode.encode_bytes(self, message: [u8]) -> List<Bool> {
+  claim never panics
+  claim terminates
   claim @is_undamaged(result) and @carries(@payload_of(result), message)
 
   payload = padding.pad(bit_list.from_bytes(message), @block.payload_size)
@@ -69,6 +73,8 @@ pub fn StreamCode.bytes_of(self, decoded: Report) -> List<u8> fails Ambiguous | 
   spec is_certain = decoded.parts.all(part => part is :certain(_))
   spec bits = decoded.parts.flat_map(part => part.certain_bits())
 
+  claim never panics
+  claim terminates
   claim (fails Ambiguous) == not is_certain
   claim if succeeds { @carries(bits, result) }
   claim every sent: List<u8> {
