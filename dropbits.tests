@@ -1,4 +1,4 @@
-// The examples in README.md.
+// The examples in README.md, and what else a user sees.
 
 test "a message survives two slips" {
   code = StreamCode.new(BlockCode.new(64))
@@ -21,3 +21,24 @@ test "a single block is repaired" {
 }
 
 expect bits_to_bytes(bytes_to_bits([1, 200])) == [1, 200]
+
+// A sender and a receiver may be built from different versions, so these bits mustn't change. They
+// were worked out by hand: "A" is 01000001, and its padding takes a third block.
+test "the default marker, remainder and padding are as they've always been sent" {
+  sent = StreamCode.new(BlockCode.new(4)).encode_bytes("A")
+  expect bits_to_text(sent) == ["0001100", "0100001", "0111000"].join("01011001")
+}
+
+test "each failure says what went wrong" {
+  expect "{CodeError.payload_size_out_of_range}"
+    == "a block holds from 1 to 2147483648 bits of payload"
+  expect "{CodeError.remainder_out_of_range}"
+    == "the remainder has to be from 0 to the block's size"
+  expect "{MarkerError.not_binary}" == "a marker is written with only 0 and 1"
+  expect "{MarkerError.size_out_of_range}" == "a marker has from 3 to 16 bits"
+  expect "{MarkerError.all_one_bit}" == "a marker needs both a 0 and a 1"
+  expect "{WrongPayloadSize { size: 5, per_block: 4 }}"
+    == "got 5 bits of payload, and each block holds exactly 4"
+  expect "{Unrepairable {}}" == "the block has more damage than one dropped or extra bit"
+  expect "{BadPadding {}}" == "the stream's payload doesn't end as a message of bytes does"
+}

@@ -12,7 +12,8 @@ const max_size = 16
 // `distances` has an entry for each word of up to two bits more than the marker. Its index is the
 // word as a binary number, with a 1 in front to show its size.
 pub type Marker { pub readonly bits: List<Bool>, distances: List<u8> }
-  claim @bits.size >= min_size
+  claim min_size <= @bits.size <= max_size and @bits.has(false) and @bits.has(true)
+  claim @distances.size == 2 << (@bits.size + max_size_change)
 
 pub type MarkerError = not_binary | size_out_of_range | all_one_bit
 
@@ -27,6 +28,8 @@ pub MarkerError is Shown {
 }
 
 pub fn Marker.new(pattern: Str) -> Marker fails MarkerError {
+  claim if succeeds { result.bits == pattern.bytes.map(digit => digit == '1') }
+
   bits = bit_list.parse(pattern) else fail :not_binary
   if not (min_size <= bits.size <= max_size) { fail :size_out_of_range }
 

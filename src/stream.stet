@@ -26,6 +26,10 @@ pub BadPadding is Shown {
 // A longer marker costs more bits, and is less often mimicked by the bits around it.
 pub fn StreamCode.new(block: BlockCode, marker: Str = default_marker) -> StreamCode
     fails MarkerError {
+  claim if succeeds {
+    identical(result.block, block) and result.marker.bits == marker.bytes.map(digit => digit == '1')
+  }
+
   StreamCode { block, marker: Marker.new(marker) }
 }
 
