@@ -78,6 +78,13 @@ test "a flipped bit in a marker is reported, and costs no payload" {
   expect "{decoded.repairs}" == "[garbled marker at bits 7..11]"
 }
 
+// The first block gains a 1 at its end, and the second drops the 1 at its start.
+test "a slip on each side of a marker can be reported as one garbled marker" {
+  decoded = small_code().decode(bits("1010011 1 0011 000000"))
+  expect decoded.payload() == bits("1011 0000")
+  expect "{decoded.repairs}" == "[garbled marker at bits 7..11]"
+}
+
 test "a flipped bit in a block makes only that block uncertain" {
   decoded = small_code().decode(bits("1010011 0011 1000100 0011 1010011"))
   expect decoded.parts is [:certain(_), :uncertain(_), :certain(_)]
