@@ -22,6 +22,7 @@ pub fn Sums.of(bits: [Bool]) -> Sums {
 
   var ones = 0, positions = 0
   for at, bit in bits {
+    // This is why the sum can't overflow.
     invariant positions <= at * max_word_size
 
     ones += Int(bit)

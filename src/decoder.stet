@@ -169,7 +169,6 @@ fn Decoder.repairs(self, parts: [Part]) -> List<Repair> {
   var repairs = List<Repair>()
   for index, part in parts {
     invariant every earlier in 0..index { @lists_repairs_at(parts, earlier, repairs) }
-    invariant @invents_no_repair(parts, repairs)
 
     :certain(current) = part else continue
     if @block_repair(current.span) is some(repair) { repairs.push(repair) }

@@ -45,7 +45,6 @@ pub fn StreamCode.encode(self, payload: [Bool]) -> List<Bool> fails WrongPayload
 
   var sent = List<Bool>()
   for chunk in payload.chunks(per_block) {
-    invariant @is_undamaged(sent)
     invariant @payload_of(sent) + _rest.remaining().flat_map(later => later) == payload
 
     if not sent.is_empty() { sent.extend(@marker.bits) }

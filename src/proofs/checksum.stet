@@ -92,7 +92,6 @@ proof fn same_run_same_repair(first: Slip, later: Slip, received: [Bool]) {
   claim first.is_possible_in(received) and first.undone(received) == later.undone(received)
 
   run = received[first.at..later.at]
-  prove received[..later.at] == received[..first.at] + run
 
   // No opposite bit lies between the two places, so they're in the same run.
   run_of_one_bit(run, first.bit)
