@@ -58,6 +58,9 @@ fn Decoder.read_undamaged(self) -> Report? {
     invariant parts.flat_map(part => part.certain_bits())
       == stream_payload(@code, @marker.bits, done)
 
+    // The invariants can be proved without these two steps, but only by a long search.
+    proof layout.block_fits(@code.size(), @marker.size(), @received.size, start)
+    proof layout.with_next_block(@code, @marker.bits, @received, start)
     proof if is_undamaged {
       layout.stream_can_be_cut(@code, @marker.bits, @received, start)
     }
@@ -81,6 +84,8 @@ fn Decoder.search(self) -> Report {
   Report { parts, repairs }
 }
 
+// Returns a part for each stretch. A block is certain exactly when nothing beside it puts it in
+// doubt, and all the spans that the best readings give it have the same payload.
 fn Decoder.parts_of(self, stretches: [Stretch]) -> List<Part> {
   claim result.size == stretches.size
   claim every index, part in result {
@@ -241,7 +246,8 @@ spec fn Decoder.all_read_as(self, extents: Extents, payload: [Bool]) -> Bool {
   every extent in extents.all { @reads_as(extent, payload) }
 }
 
-// Whether what's on one side of a block gives no reason to doubt it.
+// Whether what's on one side of a block gives no reason to doubt it. One reading's blocks never
+// overlap, and the code panics if they do.
 spec fn Decoder.vouches_for(self, beside: Stretch?, extent: Span) -> Bool {
   some(stretch) = beside else return true
   :in_step(neighbor) = stretch else return false

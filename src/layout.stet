@@ -46,3 +46,27 @@ pub proof fn stream_can_be_cut(code: BlockCode, marker: [Bool], bits: [Bool], st
     stream_can_be_cut(code, marker, bits[..bits.size - code.size() - marker.size], start)
   }
 }
+
+// Each whole number of periods starts a block that fits, with room for a marker before it.
+pub proof fn block_fits(block_size: Int, marker_size: Int, size: Int, start: Int) {
+  require block_size > 0, marker_size >= 0, 0 <= start < size
+  require start % (block_size + marker_size) == 0, size % (block_size + marker_size) == block_size
+  claim start == 0 or start > marker_size
+  claim start + block_size <= size
+}
+
+// What it takes for a stream to go on to the block at `start`.
+pub proof fn with_next_block(code: BlockCode, marker: [Bool], bits: [Bool], start: Int) {
+  require start == 0 or start > marker.size, start + code.size() <= bits.size
+
+  spec done = bits[..max(start - marker.size, 0)]
+  spec next = bits[start..start + code.size()]
+  spec longer = bits[..start + code.size()]
+
+  claim is_stream(code, marker, longer)
+    == (is_stream(code, marker, done)
+      and (start == 0 or bits[start - marker.size..start] == marker)
+      and code.is_block(next))
+  claim stream_payload(code, marker, longer)
+    == stream_payload(code, marker, done) + code.payload_of(next)
+}

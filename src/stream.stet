@@ -56,7 +56,12 @@ pub fn StreamCode.encode(self, payload: [Bool]) -> List<Bool> fails WrongPayload
 
 // Finds and repairs the blocks of a whole stream. Any bits at all get a report.
 pub fn StreamCode.decode(self, received: [Bool]) -> Report {
+  spec reader = Decoder { code: @block, marker: @marker, received }
+
   claim if @is_undamaged(received) { result.is_clean(@payload_of(received)) }
+  claim reader.bears_out(result.parts) and decoder.doubts_beside_losses(result.parts)
+  claim reader.lists_every_repair(result.parts, result.repairs)
+  claim reader.invents_no_repair(result.parts, result.repairs)
 
   Decoder { code: @block, marker: @marker, received }.decode()
 }
