@@ -17,6 +17,8 @@
 - In place of a block, a reading may skip any number of bits. That costs three slips, and two more for each block and marker's length that it skips.
 - If any best reading skips bits, or two of them count different numbers of blocks, the stretch is lost between the nearest block starts that they all share. In a stream that repeats and mimics its own marker, they may share none.
 - A block beside a lost stretch is uncertain, even if it's intact. So is a repaired block beside a marker with more than one slip.
+- A report takes its spans and repairs from one of the best readings, and that reading's markers decide whether a block is beside a garbled one. So a slip on each side of a marker can be reported as one garbled marker.
+- A lost stretch runs up to the next block's start, so it takes in the marker before that block.
 - An empty payload is an empty stream. An empty message of bytes takes one block.
 - A block holds at most 2^31 bits of payload, which keeps its sum of positions within 64 bits.
 - A marker needs both a 0 and a 1.
