@@ -1,5 +1,4 @@
 // Makes and damages words for the tests, without using any of the package's code.
-import arrays
 import random
 
 pub fn bits(text: Str) -> List<Bool> {
@@ -57,7 +56,11 @@ pub fn random_fault(edit rng: random.Rng) -> Fault {
     2 | 3 => :add(at, rng.below(2) == 1)
     4 => :flip(at)
     5 | 6 => :cut(at, u8(rng.below(16)))
-    else => :splice(at, arrays.map([0; 9], _ => rng.below(2) == 1))
+    else => {
+      var noise = [false; 9]
+      for edit bit in noise { bit = rng.below(2) == 1 }
+      :splice(at, noise)
+    }
   }
 }
 
