@@ -20,6 +20,9 @@ pub fn Decoder.decode(self) -> Report {
   claim @lists_every_repair(result.parts, result.repairs)
   claim @invents_no_repair(result.parts, result.repairs)
 
+  // An undamaged stream never reaches the search, which isn't proved not to panic.
+  claim if is_stream(@code, @marker.bits, @received) { Decoder.search never called }
+
   @read_undamaged() else @search()
 }
 

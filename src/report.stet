@@ -50,6 +50,8 @@ pub Ambiguous is Shown {
 
 // Returns the whole stream's payload, unless some of it is in doubt.
 pub fn Report.payload(self) -> List<Bool> fails Ambiguous {
+  claim never panics
+  claim terminates
   claim succeeds == @parts.all(part => part is :certain(_))
   claim if succeeds { result == @parts.flat_map(part => part.certain_bits()) }
   claim if fails problem {
