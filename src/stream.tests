@@ -1,4 +1,5 @@
 import random
+import sim
 import ./helpers { all_slips, bits, edit_distance, random_bits, with_dropped, with_extra }
 import ./report { Ambiguous, CertainBlock, Part, Repair }
 import ./slip { Slip }
@@ -39,6 +40,12 @@ test "an undamaged stream needs no repairs" (blocks: List<[Bool; 4]>) {
 test "an empty stream is decoded without a search, even with the largest blocks" {
   code = StreamCode.new(BlockCode.new(1 << 31))
   expect code.decode(code.encode([])) == Report { parts: [], repairs: [] }
+}
+
+test "one stray bit is cheap to decode, even with large blocks" {
+  code = StreamCode.new(BlockCode.new(1 << 20))
+  expect code.decode([true]).parts == [:lost(Span { start: 0, end: 1 })]
+  expect sim.bytes_allocated(() => { _ = code.decode([true]) }) < 10_000
 }
 
 test "one slip anywhere in a stream is repaired and reported" (payload: [Bool; 12]) {
