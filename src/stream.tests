@@ -48,6 +48,20 @@ test "one stray bit is cheap to decode, even with large blocks" {
   expect sim.bytes_allocated(() => { _ = code.decode([true]) }) < 10_000
 }
 
+// This counts all that's asked of the heap, even if it's freed, so it's far more than is ever held.
+test "the memory for decoding goes by what arrived, whatever the block's size" (
+  received: List<Bool>,
+) {
+  block_code = BlockCode.new(each(1, 4, 64, 4096, 1 << 20))
+  code = StreamCode.new(block_code, each("010", default_marker))
+  allocated = sim.bytes_allocated(() => {
+    _ = block_code.decode(received) catch _ {}
+    _ = code.bytes_of(code.decode(received)) catch _ {}
+  })
+
+  expect allocated < 2000 * (received.size + 1)
+}
+
 test "one slip anywhere in a stream is repaired and reported" (payload: [Bool; 12]) {
   code = StreamCode.new(BlockCode.new(each(1, 4)), each("010", default_marker))
   sent = code.encode(payload)
