@@ -36,8 +36,7 @@ test "an undamaged stream needs no repairs" (blocks: List<[Bool; 4]>) {
   expect decoded.payload() == payload and decoded.repairs.is_empty()
 }
 
-// The search's memory grows with the block's size, and would be 96 GB here.
-test "an empty stream is decoded without a search, even with the largest blocks" {
+test "an empty stream has an empty report, even with the largest blocks" {
   code = StreamCode.new(BlockCode.new(1 << 31))
   expect code.decode(code.encode([])) == Report { parts: [], repairs: [] }
 }
