@@ -1,6 +1,8 @@
 import random
 import sim
-import ./helpers { all_slips, bits, edit_distance, random_bits, with_dropped, with_extra }
+import ./helpers {
+  Fault, all_slips, bits, damaged, edit_distance, random_bits, with_dropped, with_extra,
+}
 import ./report { Ambiguous, CertainBlock, Part, Repair }
 import ./slip { Slip }
 import ./span { Span }
@@ -69,6 +71,58 @@ test "one slip anywhere in a stream is repaired and reported" (payload: [Bool; 1
     expect decoded.payload() == payload
     expect decoded.repairs.size == 1 and with_repairs_made(received, decoded) == sent
   }
+}
+
+// Any code with small blocks and a short marker.
+data Shape { payload_size: Size, remainder: u8, marker_bits: List<Bool> }
+  where 1 <= payload_size <= 20
+    and 3 <= marker_bits.size <= 8
+    and marker_bits.has(false)
+    and marker_bits.has(true)
+
+fn Shape.code(self) -> StreamCode {
+  remainder = Int(@remainder) % (BlockCode.new(@payload_size).size() + 1)
+  StreamCode.new(BlockCode.new(@payload_size, remainder), bit_list.to_text(@marker_bits))
+}
+
+test "one slip is repaired whatever the marker and the remainder" (
+  shape: Shape,
+  message: [u8; 3],
+  place: u16,
+  extra: Bool?,
+) {
+  code = shape.code()
+  sent = code.encode_bytes(message)
+  received = match extra {
+    some(bit) => with_extra(sent, Int(place) % (sent.size + 1), bit)
+    none => with_dropped(sent, Int(place) % sent.size)
+  }
+
+  decoded = code.decode(received)
+  expect code.bytes_of(decoded) == message[..] and with_repairs_made(received, decoded) == sent
+}
+
+// No claim says this, and a report that left out a block would give a short payload with no error.
+test "a report leaves out nothing but markers" (
+  shape: Shape,
+  message: [u8; 6],
+  faults: [Fault; 4],
+) {
+  code = shape.code()
+  received = damaged(code.encode_bytes(message), faults)
+  var covered = 0
+  for index, part in code.decode(received).parts {
+    span = match part {
+      :certain(found) => found.span
+      :uncertain(found) => found.span
+      :lost(stretch) => stretch
+    }
+
+    expect span.start <= if index == 0 { 0 } else { covered + code.marker.size() + 2 }
+    covered = span.end
+  }
+
+  expect covered == received.size
 }
 
 test "a slip in every block is repaired, however far the stream drifts" {
