@@ -3,6 +3,9 @@
 ## Open questions
 - SPEC.md doesn't say when two readings "fit equally well". Here it means that they need the same number of slips, where a slip is one dropped or extra bit. The details are under "Other rules".
 - SPEC.md doesn't say what becomes of damage that's worse than one slip in a block. Here it's reported where it shows, and decoding picks up again after it. It doesn't always show, and the stream has no CRC or block numbers that would catch the rest. Should it?
+- Should a reading that only skips more bits count as fitting equally well? Here it doesn't, since skipped bits have a cost. So between two dropouts, a payload that repeats can be read from the wrong bit as a run of certain blocks, although the right reading needs no more repairs. The alternatives are to scramble or number the blocks, which changes the stream's format, or to doubt a block whose rival costs nearly as little, which recovers fewer.
+- Should weak markers be refused? Here any with 3 to 16 bits and both digits is accepted, and README.md warns of short, lopsided and alternating ones. Refusing those would also shut out a link whose marker is already fixed.
+- Should a reading be able to change a block or a marker by more than two bits? Here it can't, which keeps the search to five sizes of each. So after four or more slips close together, a block is on rare occasions certain although another stream that's just as near gives it a different payload.
 
 ## Rules that must always hold
 1. If I know where a block starts and ends, and it lost or gained at most one bit, I get its exact payload.

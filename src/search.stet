@@ -15,7 +15,7 @@ import ./window { Window }
 
 // A gap costs this many slips, and one more for each half of a block and marker that it covers. So
 // a run of blocks with a slip in each is cheaper to repair than to skip, and noise is cheaper to
-// skip than to explain.
+// skip than to explain, unless the marker is so short that noise often comes near it.
 const slips_to_open_gap = 3
 
 // The cost of a point that no reading reaches. It leaves room to add to.
