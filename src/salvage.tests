@@ -1,0 +1,117 @@
+// What can be salvaged of payloads that repeat, and so may read just as well from another bit.
+import codec
+import ./bit_list
+import ./block { BlockCode }
+import ./helpers { with_dropped }
+import ./report { Ambiguous, Part }
+import ./span { Span }
+import ./stream { StreamCode }
+
+fn code_for(payload_size: Size) -> StreamCode { StreamCode.new(BlockCode.new(payload_size)) }
+
+fn hex(payload: [Bool]) -> Text {
+  codec.hex(bit_list.to_bytes(payload) else panic("these blocks hold whole bytes"))
+}
+
+fn describe(part: Part) -> Text {
+  match part {
+    :certain(found) => "{found.span} certain {hex(found.payload)}"
+    :uncertain(found) => "{found.span} uncertain [{found.candidates.map(hex).sorted().join(" ")}]"
+    :lost(stretch) => "{stretch} lost"
+  }
+}
+
+// Describes the blocks from bit `start` to bit `end`, if none has slipped and all read the same.
+fn run_of(code: StreamCode, start: Size, end: Size, verdict: Str) -> List<Text> {
+  var lines = List<Text>()
+  for at in start..end by code.block.size() + 8 {
+    lines.push("{at}..{at + code.block.size()} {verdict}")
+  }
+
+  lines
+}
+
+test "a capture that's a piece of two streams has both payloads as candidates" {
+  code = code_for(32)
+  decoded = code.decode(code.encode_bytes("5".repeat(400))[20..4000])
+  expect decoded.parts.map(describe)
+    == ["0..36 lost", "36..74 uncertain [5a74eaa5]"]
+      + run_of(code, 82, 3938, "uncertain [35353535 5a74eaa5]")
+      + ["3944..3980 uncertain []"]
+}
+
+test "a slip in such a capture isn't reported as a repair" {
+  code = code_for(32)
+  sent = code.encode_bytes("5".repeat(400))
+  decoded = code.decode(sent[20..2000] + sent[2001..4000])
+  expect decoded.parts.all(part => part is not :certain(_)) and decoded.repairs.is_empty()
+}
+
+test "two dropouts put every block that reads two ways in doubt" {
+  code = code_for(8)
+  sent = code.encode_bytes("5".repeat(200))
+  decoded = code.decode(sent[..215] + sent[305..3800] + sent[3890..])
+  expect decoded.parts.size == 192 and describe(decoded.parts[191]) == "3820..3832 certain 80"
+  for part in decoded.parts[..191] { expect describe(part).ends_with("uncertain [35 36]") }
+  expect decoded.payload() fails Ambiguous { span: Span { start: 0, end: 12 } }
+}
+
+test "a stream with nothing else in doubt is recovered, though it reads two ways" {
+  code = code_for(32)
+  message = "5".repeat(400)
+  decoded = code.decode(with_dropped(code.encode_bytes(message), 2000))
+  expect decoded.parts.size == 101 and decoded.repairs.size == 1
+  expect code.bytes_of(decoded) == message.bytes
+}
+
+test "a payload that repeats but reads only one way is salvaged" {
+  code = code_for(32)
+  parts = code.decode(code.encode_bytes(List.filled(400, u8(0)))[20..4000]).parts
+  expect parts.filter(part => part is :certain(_)).map(describe)
+    == run_of(code, 72, 3882, "certain 00000000")
+}
+
+// Describes the parts from bit 72 on, for a receiver that missed the first 20 bits.
+fn late_start_with_fives(count: Size) -> List<Text> {
+  code = code_for(32)
+  sent = code.encode_bytes("abcdefghijklmnop{"5".repeat(count)}qrstuvwx")
+  code.decode(sent[20..]).parts[2..].map(describe)
+}
+
+test "a repeat that's too short for a rival row costs no block" {
+  expect late_start_with_fives(12) == [
+    "72..110 certain 696a6b6c",
+    "118..156 certain 6d6e6f70",
+    "164..202 certain 35353535",
+    "210..248 certain 35353535",
+    "256..294 certain 35353535",
+    "302..340 certain 71727374",
+    "348..386 certain 75767778",
+    "394..432 certain 80000000",
+  ]
+}
+
+test "a rival row costs the blocks that it overlaps, and not their neighbors" {
+  expect late_start_with_fives(16) == [
+    "72..110 certain 696a6b6c",
+    "118..156 certain 6d6e6f70",
+    "164..202 uncertain [35353535 5a74eaa5]",
+    "210..248 uncertain [35353535 5a74eaa5]",
+    "256..294 uncertain [35353535 5a74eaa5]",
+    "302..340 uncertain [35353535 5a74eaa5]",
+    "348..386 certain 71727374",
+    "394..432 certain 75767778",
+    "440..478 certain 80000000",
+  ]
+}
+
+test "dropouts that leave a valid stream can't be noticed" {
+  code = code_for(8)
+  sent = code.encode_bytes("5".repeat(200))
+  received = sent[..215] + sent[305..3802] + sent[3892..]
+  other = "5".repeat(11) + "6".repeat(175) + "5".repeat(5)
+  expect received == code.encode_bytes(other)
+
+  decoded = code.decode(received)
+  expect code.bytes_of(decoded) == other.bytes and decoded.repairs.is_empty()
+}
