@@ -2,7 +2,7 @@
 
 import ./block { BlockCode, DecodedBlock, is_possible, repaired }
 import ./boundaries { Extents, Stretch }
-import ./layout { is_stream, stream_payload }
+import ./layout { is_row_block, is_stream, stream_payload }
 import ./marker { Marker }
 import ./report { CertainBlock, Part, Repair, Report, UncertainBlock }
 import ./search { Trellis }
@@ -19,6 +19,7 @@ pub fn Decoder.decode(self) -> Report {
   claim @bears_out(result.parts) and doubts_beside_losses(result.parts)
   claim @lists_every_repair(result.parts, result.repairs)
   claim @invents_no_repair(result.parts, result.repairs)
+  claim @salvages_nothing_contradicted(result.parts)
 
   // An undamaged stream never reaches the search, which isn't proved not to panic.
   claim if is_stream(@code, @marker.bits, @received) { Decoder.search never called }
@@ -81,6 +82,7 @@ fn Decoder.search(self) -> Report {
   claim @bears_out(result.parts) and doubts_beside_losses(result.parts)
   claim @lists_every_repair(result.parts, result.repairs)
   claim @invents_no_repair(result.parts, result.repairs)
+  claim @salvages_nothing_contradicted(result.parts)
 
   parts = @parts_of(boundaries.find(Trellis.new(@code, @marker, @received), @received.size))
   repairs = @repairs(parts)
@@ -270,6 +272,30 @@ pub spec fn doubts_beside_losses(parts: [Part]) -> Bool {
   every index in 1..parts.size {
     (parts[index - 1], parts[index]) is not (:lost(_), :certain(_)) | (:certain(_), :lost(_))
   }
+}
+
+// Whether no intact row contradicts a certain block, unless nothing at all is in doubt.
+pub spec fn Decoder.salvages_nothing_contradicted(self, parts: [Part]) -> Bool {
+  parts.all(part => part is :certain(_)) or every part in parts {
+    if part is :certain(found) { not @is_contradicted(found) }
+  }
+}
+
+spec fn Decoder.is_contradicted(self, found: CertainBlock) -> Bool {
+  any start in 0..@received.size {
+    @overlaps_row_block(found.span, start) and @payload_from(start) != found.payload
+  }
+}
+
+// Whether a block of an intact row starts at this index, and shares a bit with the span.
+spec fn Decoder.overlaps_row_block(self, extent: Span, start: Int) -> Bool {
+  is_row_block(@code, @marker.bits, @received, start)
+    and start < extent.end
+    and extent.start < start + @code.size()
+}
+
+spec fn Decoder.payload_from(self, start: Int) -> [Bool] {
+  @code.payload_of(@received.slice(start, start + @code.size()) else [])
 }
 
 // Whether each certain block, and each marker between two of those, is intact or has its repair.

@@ -60,6 +60,28 @@ test "the same holds of longer streams, which go on after a lost stretch" {
   expect repaired_after_loss >= 3
 }
 
+// With these codes, many a block that repeats has intact rows from two to four starting bits. This
+// counts the streams where that costs a block, and fails if a change leaves it with too few.
+test "the same holds of payloads that repeat" {
+  set_time_limit(120s)
+  (size, remainder, pattern) = each((2, 3, "0110"), (3, 1, "001"), (3, 3, "1010"), (5, 4, "010"))
+  code = StreamCode.new(BlockCode.new(size, remainder), pattern)
+  separator = Marker.new(pattern)
+  var rng = random.new(size), contradicted = 0
+  for round in 0..100 {
+    runs = List.filled_by(2, _ => List.filled(4, random_bits(edit rng, size)).join([]))
+    faults = List.filled_by(1 + round % 3, _ => random_fault(edit rng))
+    received = damaged(code.encode(runs.join([])), faults)
+    expect agrees_with_model(code, pattern, received)
+
+    reader = Decoder { code: code.block, marker: separator, received }
+    stretches = boundaries.find(Trellis.new(code.block, separator, received), received.size)
+    if reader.parts_of(stretches) != code.decode(received).parts { contradicted += 1 }
+  }
+
+  expect contradicted >= 10
+}
+
 // This knows nothing of readings or their costs. It compares what arrived with every stream of
 // that many blocks that could have been sent.
 test "after two slips, no certain block differs in any of the nearest streams" {

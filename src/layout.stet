@@ -24,6 +24,20 @@ pub spec fn stream_payload(code: BlockCode, marker: [Bool], bits: [Bool]) -> [Bo
   stream_payload(code, marker, bits[..max(last - marker.size, 0)]) + code.payload_of(bits[last..])
 }
 
+// Whether an intact row starts at this index. That's an undamaged stream of three blocks.
+pub spec fn is_row(code: BlockCode, marker: [Bool], bits: [Bool], start: Int) -> Bool {
+  end = start + 3 * code.size() + 2 * marker.size
+  0 <= start and end <= bits.size and is_stream(code, marker, bits[start..end])
+}
+
+// Whether any of an intact row's three blocks starts at this index.
+pub spec fn is_row_block(code: BlockCode, marker: [Bool], bits: [Bool], start: Int) -> Bool {
+  period = code.size() + marker.size
+  is_row(code, marker, bits, start)
+    or is_row(code, marker, bits, start - period)
+    or is_row(code, marker, bits, start - 2 * period)
+}
+
 pub proof fn stream_ends_with_block(code: BlockCode, marker: [Bool], bits: [Bool]) {
   require is_stream(code, marker, bits), bits.size > 0, marker.size > 0
   decreases bits.size

@@ -1,5 +1,5 @@
-// A slow, plain way to turn a stream's best readings into a report, written from NOTES.md. All that
-// it shares with the decoder is the code for single blocks, which is proved.
+// A slow, plain way to turn a stream's best readings into a report, written from NOTES.md and
+// README.md. All that it shares with the decoder is the code for single blocks, which is proved.
 import ./block { BlockCode }
 import ./helpers { edit_distance, with_dropped, with_extra }
 import ./model { Piece, best_readings, payload_of }
@@ -18,10 +18,38 @@ pub fn Model.allowed_reports(self) -> List<Report> {
   if @received.is_empty() { return [Report { parts: [], repairs: [] }] }
   readings = best_readings(@code, @marker, @received)
   slots = line_up(readings, @received.size)
+  row_blocks = @row_blocks()
   List.filled_by(readings.size, chosen => {
-    parts = List.filled_by(slots.size, index => @part_at(slots, index, chosen))
+    var parts = List.filled_by(slots.size, index => @part_at(slots, index, chosen, []))
+    if parts.any(part => part is not :certain(_)) {
+      parts = List.filled_by(slots.size, index => @part_at(slots, index, chosen, row_blocks))
+    }
+
     Report { parts, repairs: @repairs(parts) }
   })
+}
+
+data RowBlock { start: Int, end: Int, payload: List<Bool> }
+
+// Reads three payloads from each bit, and keeps them if encoding them gives the same bits back.
+fn Model.row_blocks(self) -> List<RowBlock> {
+  period = @code.size() + @marker.size
+  var found = List<RowBlock>()
+  for first in 0..@received.size {
+    row = @received.slice(first, first + 2 * period + @code.size()) else break
+    blocks = [first, first + period, first + 2 * period].filter_map(start => {
+      end = start + @code.size()
+      payload_of(@code, @received[start..end]).map(payload => RowBlock { start, end, payload })
+    })
+
+    if blocks.map(one => @encoded(one.payload)).join(@marker) == row { found.extend(blocks) }
+  }
+
+  found
+}
+
+fn Model.encoded(self, payload: [Bool]) -> List<Bool> {
+  @code.encode(payload) catch _ { panic("a payload fills its block") }
 }
 
 // Cuts the stream at the block starts that all the readings share.
@@ -46,7 +74,7 @@ fn line_up(readings: [List<Piece>], size: Int) -> List<Slot> {
   slots
 }
 
-fn Model.part_at(self, slots: [Slot], index: Int, chosen: Int) -> Part {
+fn Model.part_at(self, slots: [Slot], index: Int, chosen: Int, row_blocks: [RowBlock]) -> Part {
   pieces = match slots[index] {
     :lost(stretch) => return :lost(stretch)
     :block(rivals) => rivals
@@ -62,14 +90,18 @@ fn Model.part_at(self, slots: [Slot], index: Int, chosen: Int) -> Part {
   is_doubted = is_beside_loss or (is_beside_garble and own.end - own.start != @code.size())
 
   answers = Set.of(Set.of(pieces).map(piece => payload_of(@code, piece.of(@received)))).keys()
+  var candidates = answers.filter_map(answer => answer)
   if answers is [some(payload)] and not is_doubted {
-    return :certain(CertainBlock { span: Span { start: own.start, end: own.end }, payload })
+    overlapping = row_blocks.filter(other => max(own.start, other.start) < min(own.end, other.end))
+    for other in overlapping { candidates.push_unique(other.payload) }
+    if candidates.size == 1 {
+      return :certain(CertainBlock { span: Span { start: own.start, end: own.end }, payload })
+    }
   }
 
   start = pieces.map(piece => piece.start).min() else panic("there's always a reading")
   end = pieces.map(piece => piece.end).max() else panic("there's always a reading")
-  candidates = answers.filter_map(answer => answer).sorted()
-  :uncertain(UncertainBlock { span: Span { start, end }, candidates })
+  :uncertain(UncertainBlock { span: Span { start, end }, candidates: candidates.sorted() })
 }
 
 fn Model.is_garbled(self, start: Int, end: Int) -> Bool {
@@ -86,7 +118,7 @@ fn Model.repairs(self, parts: [Part]) -> List<Repair> {
         if @first_slip(@marker, between) is some(one) { found.push(:in_marker(one)) }
       }
 
-      sent = @code.encode(current.payload) catch _ { panic("a payload fills its block") }
+      sent = @encoded(current.payload)
       if @first_slip(sent, current.span) is some(one) { found.push(:in_block(one)) }
     }
   }

@@ -62,6 +62,7 @@ pub fn StreamCode.decode(self, received: [Bool]) -> Report {
   claim reader.bears_out(result.parts) and decoder.doubts_beside_losses(result.parts)
   claim reader.lists_every_repair(result.parts, result.repairs)
   claim reader.invents_no_repair(result.parts, result.repairs)
+  claim reader.salvages_nothing_contradicted(result.parts)
 
   Decoder { code: @block, marker: @marker, received }.decode()
 }

@@ -125,6 +125,30 @@ test "a report leaves out nothing but markers" (
   expect covered == received.size
 }
 
+// This knows nothing of rows or readings. It compares what's salvaged with what was sent there.
+test "a capture that's cut at both ends never salvages another payload over a whole block" (
+  shape: Shape,
+  pattern: [Bool; 20],
+  cut_from_end: u8,
+) {
+  code = shape.code()
+  chunk = copy pattern[..shape.payload_size]
+  period = code.block.size() + code.marker.size()
+  sent = code.encode(List.filled(8, chunk).join([]))
+  for missed in 0..period {
+    parts = code.decode(sent[missed..sent.size - Int(cut_from_end) % period]).parts
+    if parts.all(part => part is :certain(_)) { continue }
+    for part in parts {
+      :certain(found) = part else continue
+
+      // Only the first and the last block were cut.
+      if missed + found.span.end > period and missed + found.span.start < sent.size - period {
+        expect found.payload == chunk
+      }
+    }
+  }
+}
+
 test "a slip in every block is repaired, however far the stream drifts" {
   code = StreamCode.new(BlockCode.new(64))
   percent_dropped = each(0, 50, 100)
