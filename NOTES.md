@@ -14,6 +14,8 @@
 4. When two readings of a stream fit equally well and disagree about a block, I'm never given one of them as the answer.
 5. I'm told of every repair to the blocks that I'm given, and to the markers between them.
 6. Damage in one place doesn't cost me the rest of the stream, so long as its markers can be told from its blocks.
+7. When I salvage a report that's partly in doubt, no certain block overlaps a block of an intact row that says something else. README.md says what an intact row is.
+8. Intact rows cost me only the blocks that they contradict, and none if nothing else in the report is in doubt.
 
 ## Other rules
 - A reading may give a block or a marker up to two bits more or fewer than it was sent with. A marker costs the slips that it needs, so a flipped bit costs two. A block that can't be repaired costs the fewest that its size allows, which is two or three.

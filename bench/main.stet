@@ -31,6 +31,7 @@ fn main() {
 
     time_decoding(code, "a clean stream", sent)
     time_decoding(code, "with slips", slipped)
+    time_decoding(code, "with slips and a late start", slipped[code.block.size() / 2..])
     time_decoding(code, "noise", List.filled_by(sent.size, _ => rng.below(2) == 1))
     time_decoding(code, "a stuck line", List.filled(sent.size, false))
   }

@@ -131,6 +131,41 @@ pub fn BlockCode.decode(self, received: [Bool]) -> DecodedBlock fails Unrepairab
   DecodedBlock { payload, repair }
 }
 
+// Says of each index whether an intact block starts there. The sums slide along, so that the time
+// for each bit doesn't grow with the block's size.
+internal fn BlockCode.intact_starts(self, received: [Bool]) -> List<Bool> {
+  claim result.size == received.size
+  claim every start in 0..received.size {
+    result[start]
+      == (start + @size() <= received.size and @is_block(received[start..start + @size()]))
+  }
+
+  var is_intact = List.filled(received.size, false)
+  if received.size < @size() { return is_intact }
+
+  var sums = Sums.of(received[..@size()])
+  for start in 0..received.size - @size() + 1 {
+    invariant if start + @size() <= received.size {
+      sums.ones == ones_in(received[start..start + @size()])
+        and sums.positions == position_sum(received[start..start + @size()])
+    }
+
+    invariant every at in 0..received.size {
+      is_intact[at] == (at < start and @is_block(received[at..at + @size()]))
+    }
+
+    end = start + @size()
+    is_intact[start] =
+      @checksum.shortfall(sums.positions) == 0 and @has_valid_checks(received[start..end], none)
+    if end < received.size {
+      proof sums_slide(received, start, end)
+      sums = sums.slid(@size(), received[start], received[end])
+    }
+  }
+
+  is_intact
+}
+
 // Returns none if the bits are a codeword already.
 fn BlockCode.find_repair(self, received: [Bool]) -> Slip? fails Unrepairable {
   match received.size - @size() {

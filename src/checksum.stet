@@ -38,6 +38,14 @@ pub fn Sums.behind(self, bit: Bool) -> Sums {
   Sums { ones, positions: @positions + ones }
 }
 
+// Returns the sums of `width` bits after the first has left, and another has entered at the end.
+pub fn Sums.slid(self, width: Size, leaving: Bool, entering: Bool) -> Sums {
+  Sums {
+    ones: @ones + Int(entering) - Int(leaving),
+    positions: @positions + width * Int(entering) - @ones,
+  }
+}
+
 // What the sums reveal about a slip: which bit it was, and how many bits of the opposite value come
 // before it.
 pub data Clue { bit: Bool, opposites_before: Int }

@@ -5,6 +5,7 @@ import ./boundaries { Extents, Stretch }
 import ./layout { is_row_block, is_stream, stream_payload }
 import ./marker { Marker }
 import ./report { CertainBlock, Part, Repair, Report, UncertainBlock }
+import ./rows { are_block_starts }
 import ./search { Trellis }
 import ./slip { Slip }
 import ./span { Span }
@@ -84,13 +85,15 @@ fn Decoder.search(self) -> Report {
   claim @invents_no_repair(result.parts, result.repairs)
   claim @salvages_nothing_contradicted(result.parts)
 
-  parts = @parts_of(boundaries.find(Trellis.new(@code, @marker, @received), @received.size))
+  stretches = boundaries.find(Trellis.new(@code, @marker, @received), @received.size)
+  var parts = @parts_of(stretches)
+  @doubt_contradicted(edit parts, stretches)
   repairs = @repairs(parts)
   Report { parts, repairs }
 }
 
-// Returns a part for each stretch. A block is certain exactly when nothing beside it puts it in
-// doubt, and all the spans that the best readings give it have the same payload.
+// Returns a part for each stretch, going by the best readings alone. A block is certain exactly
+// when nothing beside it puts it in doubt, and all the spans that they give it have one payload.
 fn Decoder.parts_of(self, stretches: [Stretch]) -> List<Part> {
   claim result.size == stretches.size
   claim every index, part in result {
@@ -170,6 +173,71 @@ fn Decoder.is_framed(self, stretches: [Stretch], index: Size, extent: Span) -> B
     some(:in_step(neighbor)) => extent.size() == @code.size()
       or @marker_repair(extent.between(neighbor.chosen)) is not some(:garbled_marker(_))
   })
+}
+
+// A payload that repeats may read just as well from another bit, and after heavy damage the wrong
+// reading can be the cheapest. So once any part is in doubt, so is each block that an intact row
+// contradicts.
+fn Decoder.doubt_contradicted(self, edit parts: List<Part>, stretches: [Stretch]) {
+  proved require @bears_out(parts)
+  claim parts.size == (old parts).size
+  claim if (old parts).all(part => part is :certain(_)) {
+    parts == old parts
+  } else {
+    every index in 0..parts.size { @follows_rows((old parts)[index], parts[index]) }
+  }
+
+  if parts.all(part => part is :certain(_)) { return }
+
+  row_blocks = rows.block_starts(@code, @marker.bits, @received)
+  for index in 0..parts.size {
+    invariant every earlier in 0..index { @follows_rows((old parts)[earlier], parts[earlier]) }
+    invariant every later in index..parts.size { parts[later] == (old parts)[later] }
+
+    :certain(found) = parts[index] else continue
+    candidates = @candidates_for(found, row_blocks)
+    if candidates.size > 1 {
+      :in_step(extents) = stretches[index] else panic("a certain block is in step")
+      parts[index] = :uncertain(UncertainBlock { span: extents.covered(), candidates })
+    }
+  }
+}
+
+// Returns a block's own payload, and then those of the intact rows' blocks that overlap it.
+fn Decoder.candidates_for(self, found: CertainBlock, row_blocks: [Bool]) -> List<List<Bool>> {
+  proved require are_block_starts(@code, @marker.bits, @received, row_blocks)
+  proved require @reads_as(found.span, found.payload)
+  claim @are_candidates_for(found, result)
+  claim (result.size > 1) == @is_contradicted(found)
+
+  var candidates: List<List<Bool>> = [found.payload]
+
+  // A line that repeats has one block at many starts, and comparing is far faster than decoding.
+  var seen: List<[Bool]> = [@received[found.span.start..found.span.end]]
+  for start in max(found.span.start - @code.size() + 1, 0)..found.span.end {
+    invariant candidates.size >= 1 and candidates[0] == found.payload and is_distinct(candidates)
+    invariant every bits in seen {
+      if @code.is_block(bits) { candidates.has(@code.payload_of(bits)) }
+    }
+
+    invariant every earlier in 0..start {
+      if @overlaps_row_block(found.span, earlier) { candidates.has(@payload_from(earlier)) }
+    }
+
+    invariant every payload in candidates {
+      payload == found.payload or @is_row_payload(found.span, payload)
+    }
+
+    if not row_blocks[start] { continue }
+    proof layout.row_block_is_intact(@code, @marker.bits, @received, start)
+    bits = @received[start..start + @code.size()]
+    if seen.has(bits) { continue }
+    seen.push(bits)
+    other = @code.decode(bits) catch _ { panic("a row's blocks are intact") }
+    candidates.push_unique(other.payload)
+  }
+
+  candidates
 }
 
 fn Decoder.repairs(self, parts: [Part]) -> List<Repair> {
@@ -278,6 +346,39 @@ pub spec fn doubts_beside_losses(parts: [Part]) -> Bool {
 pub spec fn Decoder.salvages_nothing_contradicted(self, parts: [Part]) -> Bool {
   parts.all(part => part is :certain(_)) or every part in parts {
     if part is :certain(found) { not @is_contradicted(found) }
+  }
+}
+
+// Whether a part has been put in doubt if an intact row contradicts it, and is otherwise unchanged.
+spec fn Decoder.follows_rows(self, before: Part, after: Part) -> Bool {
+  if before is :certain(found) and @is_contradicted(found) {
+    after is :uncertain(doubted) and @are_candidates_for(found, doubted.candidates)
+  } else {
+    after == before
+  }
+}
+
+// Whether these are a block's own payload and those of the row blocks that overlap it, each once.
+spec fn Decoder.are_candidates_for(self, found: CertainBlock, candidates: [List<Bool>]) -> Bool {
+  is_distinct(candidates)
+    and candidates.has(found.payload)
+    and every start in 0..@received.size {
+      if @overlaps_row_block(found.span, start) { candidates.has(@payload_from(start)) }
+    }
+    and every payload in candidates {
+      payload == found.payload or @is_row_payload(found.span, payload)
+    }
+}
+
+spec fn is_distinct(payloads: [List<Bool>]) -> Bool {
+  every later in 0..payloads.size {
+    every earlier in 0..later { payloads[earlier] != payloads[later] }
+  }
+}
+
+spec fn Decoder.is_row_payload(self, extent: Span, payload: [Bool]) -> Bool {
+  any start in 0..@received.size {
+    @overlaps_row_block(extent, start) and @payload_from(start) == payload
   }
 }
 

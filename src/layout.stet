@@ -84,3 +84,37 @@ pub proof fn with_next_block(code: BlockCode, marker: [Bool], bits: [Bool], star
   claim stream_payload(code, marker, longer)
     == stream_payload(code, marker, done) + code.payload_of(next)
 }
+
+// Spells a row out as its five pieces.
+pub proof fn row_has_five_pieces(code: BlockCode, marker: [Bool], bits: [Bool], first: Int) {
+  spec size = code.size()
+  spec second = first + size + marker.size
+  spec third = second + size + marker.size
+
+  claim is_row(code, marker, bits, first)
+    == (0 <= first
+      and third + size <= bits.size
+      and code.is_block(bits[first..first + size])
+      and bits[first + size..second] == marker
+      and code.is_block(bits[second..second + size])
+      and bits[second + size..third] == marker
+      and code.is_block(bits[third..third + size]))
+
+  if 0 <= first and third + size <= bits.size {
+    with_next_block(code, marker, bits[first..], 0)
+    with_next_block(code, marker, bits[first..], second - first)
+    with_next_block(code, marker, bits[first..], third - first)
+  }
+}
+
+pub proof fn row_block_is_intact(code: BlockCode, marker: [Bool], bits: [Bool], start: Int) {
+  require is_row_block(code, marker, bits, start)
+  claim 0 <= start
+    and start + code.size() <= bits.size
+    and code.is_block(bits[start..start + code.size()])
+
+  period = code.size() + marker.size
+  row_has_five_pieces(code, marker, bits, start)
+  row_has_five_pieces(code, marker, bits, start - period)
+  row_has_five_pieces(code, marker, bits, start - 2 * period)
+}

@@ -22,7 +22,9 @@ pub fn Model.allowed_reports(self) -> List<Report> {
   List.filled_by(readings.size, chosen => {
     var parts = List.filled_by(slots.size, index => @part_at(slots, index, chosen, []))
     if parts.any(part => part is not :certain(_)) {
-      parts = List.filled_by(slots.size, index => @part_at(slots, index, chosen, row_blocks))
+      for index in 0..parts.size {
+        if parts[index] is :certain(_) { parts[index] = @part_at(slots, index, chosen, row_blocks) }
+      }
     }
 
     Report { parts, repairs: @repairs(parts) }

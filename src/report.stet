@@ -17,12 +17,16 @@ pub type Part =
   | lost(Span)
 
 // A block to which all the best readings give the same payload, and that has no worse damage beside
-// it to put that in doubt.
+// it to put that in doubt. If the report has an uncertain or lost part, then no block of an intact
+// row overlaps this one with another payload, either.
 pub data CertainBlock { span: Span, payload: List<Bool> }
 
 // `candidates` has each payload that a best reading gives this block. There may be none, and the
 // one that was sent may not be among them. The span covers all the readings' spans, so it can
 // overlap the next.
+//
+// If it's only intact rows that put the block in doubt, then `candidates` also has the payloads of
+// their blocks that overlap it.
 pub data UncertainBlock { span: Span, candidates: List<List<Bool>> }
 
 pub type Repair =

@@ -29,12 +29,11 @@ pub fn Window.new(code: BlockCode, received: [Bool]) -> Window {
 // Moves on by one bit.
 pub fn Window.advance(edit self) {
   width = @code.size() - 1
-  entering = Int(@received[@end])
-  leaving = Int(@end >= width and @received[@end - width])
-  @sums.positions += width * entering - @sums.ones
-  @sums.ones += entering - leaving
+  entering = @received[@end]
+  leaving = @end >= width and @received[@end - width]
+  @sums = @sums.slid(width, leaving, entering)
   @end += 1
-  @places[entering].push(@end)
+  @places[Int(entering)].push(@end)
 }
 
 // Returns how many slips a block must have had to become the last `size` bits. That's exact for 0

@@ -72,6 +72,19 @@ proof fn sum_of_joined(before: [Bool], after: [Bool]) {
   }
 }
 
+// When a word moves on by one bit, each of its ones comes one position nearer to the front.
+proof fn sums_slide(bits: [Bool], start: Int, end: Int) {
+  require 0 <= start < end < bits.size
+
+  spec before = bits[start..end]
+  spec after = bits[start + 1..end + 1]
+
+  claim ones_in(after) == ones_in(before) + Int(bits[end]) - Int(bits[start])
+  claim position_sum(after) == position_sum(before) + before.size * Int(bits[end]) - ones_in(before)
+
+  sum_of_joined([bits[start]], bits[start + 1..end])
+}
+
 // Two words with the same payload can only differ in their check bits, whose total shows which.
 proof fn only_checks_differ(a: [Bool], b: [Bool], count: Int) {
   require a.size == b.size, count >= 0, count == 0 or pow2(count - 1) <= a.size
