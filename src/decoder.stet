@@ -192,7 +192,6 @@ fn Decoder.doubt_contradicted(self, edit parts: List<Part>, stretches: [Stretch]
   row_blocks = rows.block_starts(@code, @marker.bits, @received)
   for index in 0..parts.size {
     invariant every earlier in 0..index { @follows_rows((old parts)[earlier], parts[earlier]) }
-    invariant every later in index..parts.size { parts[later] == (old parts)[later] }
 
     :certain(found) = parts[index] else continue
     candidates = @candidates_for(found, row_blocks)
@@ -215,17 +214,13 @@ fn Decoder.candidates_for(self, found: CertainBlock, row_blocks: [Bool]) -> List
   // A line that repeats has one block at many starts, and comparing is far faster than decoding.
   var seen: List<[Bool]> = [@received[found.span.start..found.span.end]]
   for start in max(found.span.start - @code.size() + 1, 0)..found.span.end {
-    invariant candidates.size >= 1 and candidates[0] == found.payload and is_distinct(candidates)
-    invariant every bits in seen {
-      if @code.is_block(bits) { candidates.has(@code.payload_of(bits)) }
-    }
-
+    // No row block has been missed so far, since any that was skipped had its payload listed.
     invariant every earlier in 0..start {
       if @overlaps_row_block(found.span, earlier) { candidates.has(@payload_from(earlier)) }
     }
 
-    invariant every payload in candidates {
-      payload == found.payload or @is_row_payload(found.span, payload)
+    invariant every bits in seen {
+      if @code.is_block(bits) { candidates.has(@code.payload_of(bits)) }
     }
 
     if not row_blocks[start] { continue }

@@ -99,12 +99,6 @@ pub proof fn row_has_five_pieces(code: BlockCode, marker: [Bool], bits: [Bool], 
       and code.is_block(bits[second..second + size])
       and bits[second + size..third] == marker
       and code.is_block(bits[third..third + size]))
-
-  if 0 <= first and third + size <= bits.size {
-    with_next_block(code, marker, bits[first..], 0)
-    with_next_block(code, marker, bits[first..], second - first)
-    with_next_block(code, marker, bits[first..], third - first)
-  }
 }
 
 pub proof fn row_block_is_intact(code: BlockCode, marker: [Bool], bits: [Bool], start: Int) {
@@ -112,9 +106,4 @@ pub proof fn row_block_is_intact(code: BlockCode, marker: [Bool], bits: [Bool], 
   claim 0 <= start
     and start + code.size() <= bits.size
     and code.is_block(bits[start..start + code.size()])
-
-  period = code.size() + marker.size
-  row_has_five_pieces(code, marker, bits, start)
-  row_has_five_pieces(code, marker, bits, start - period)
-  row_has_five_pieces(code, marker, bits, start - 2 * period)
 }

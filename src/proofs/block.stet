@@ -81,8 +81,6 @@ proof fn sums_slide(bits: [Bool], start: Int, end: Int) {
 
   claim ones_in(after) == ones_in(before) + Int(bits[end]) - Int(bits[start])
   claim position_sum(after) == position_sum(before) + before.size * Int(bits[end]) - ones_in(before)
-
-  sum_of_joined([bits[start]], bits[start + 1..end])
 }
 
 // Two words with the same payload can only differ in their check bits, whose total shows which.
