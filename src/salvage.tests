@@ -115,3 +115,21 @@ test "dropouts that leave a valid stream can't be noticed" {
   decoded = code.decode(received)
   expect code.bytes_of(decoded) == other.bytes and decoded.repairs.is_empty()
 }
+
+test "dropouts that pass for slips leave nothing in doubt, so rows aren't consulted" {
+  code = code_for(8)
+  sent = code.encode_bytes("5".repeat(200))
+  decoded = code.decode(sent[..215] + sent[305..3802] + sent[3893..])
+  expect code.bytes_of(decoded).utf8_lossy().contains("6".repeat(174))
+  expect decoded.repairs.size == 1
+}
+
+test "slips that break up every row leave a wrong reading certain" {
+  code = code_for(32)
+  var received = copy code.encode_bytes("5".repeat(400))[20..4000]
+
+  // A row takes 130 bits. The capture's ends decide which reading wins, so they're left alone.
+  for at in 120..3850 by 120 { received.remove(at) }
+  parts = code.decode(received).parts
+  expect parts[0] is :lost(_) and parts.any(part => describe(part).ends_with(" certain 5a74eaa5"))
+}
