@@ -1,11 +1,7 @@
 # Notes
 
 ## Open questions
-- SPEC.md doesn't say when two readings "fit equally well". Here it means that they need the same number of slips, where a slip is one dropped or extra bit. The details are under "Other rules".
-- SPEC.md doesn't say what becomes of damage that's worse than one slip in a block. Here it's reported where it shows, and decoding picks up again after it. It doesn't always show, and the stream has no CRC or block numbers that would catch the rest. Should it?
-- Should a reading that only skips more bits count as fitting equally well? Here it doesn't, since skipped bits have a cost. So between two dropouts, a payload that repeats can be read from the wrong bit as a run of certain blocks, although the right reading needs no more repairs. The alternatives are to scramble or number the blocks, which changes the stream's format, or to doubt a block whose rival costs nearly as little, which recovers fewer.
-- Should weak markers be refused? Here any with 3 to 16 bits and both digits is accepted, and README.md warns of short, lopsided and alternating ones. Refusing those would also shut out a link whose marker is already fixed.
-- Should a reading be able to change a block or a marker by more than two bits? Here it can't, which keeps the search to five sizes of each. So after four or more slips close together, a block is on rare occasions certain although another stream that's just as near gives it a different payload.
+None.
 
 ## Rules that must always hold
 1. If I know where a block starts and ends, and it lost or gained at most one bit, I get its exact payload.
@@ -18,12 +14,14 @@
 8. Intact rows cost me only the blocks that they contradict, and none if nothing else in the report is in doubt.
 
 ## Other rules
-- A reading may give a block or a marker up to two bits more or fewer than it was sent with. A marker costs the slips that it needs, so a flipped bit costs two. A block that can't be repaired costs the fewest that its size allows, which is two or three.
+- Readings fit equally well when they cost the same. Costs are counted in slips, and a slip is one dropped or extra bit.
+- A marker costs the slips that it needs, so a flipped bit costs two. A block that can't be repaired costs the fewest that its size allows, which is two or three.
 - In place of a block, a reading may skip any number of bits. That costs three slips, and two more for each block and marker's length that it skips.
 - If any best reading skips bits, or two of them count different numbers of blocks, the stretch is lost between the nearest block starts that they all share. In a stream that repeats and mimics its own marker, they may share none.
 - A block beside a lost stretch is uncertain, even if it's intact. So is a repaired block beside a marker with more than one slip.
 - A report takes its spans and repairs from one of the best readings, and that reading's markers decide whether a block is beside a garbled one. So a slip on each side of a marker can be reported as one garbled marker.
 - A lost stretch runs up to the next block's start, so it takes in the marker before that block.
+- The streams of `encode` and `encode_bytes` keep their format, with no CRC, block numbers or scrambling.
 - An empty payload is an empty stream. An empty message of bytes takes one block.
 - A block holds at most 2^31 bits of payload, which keeps its sum of positions within 64 bits.
-- A marker needs both a 0 and a 1.
+- A marker needs both a 0 and a 1. The weak markers that README.md warns of are accepted.
