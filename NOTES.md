@@ -1,7 +1,7 @@
 # Notes
 
 ## Open questions
-None.
+- Does "whatever else is in the capture", in rule 10, cover any number of *false* packets? Those pass their own check and carry a message's number, length and check, but aren't its packets, which takes a forger or a chance match. Telling them apart means trying every choice of packets, which could take for ever. So the receiver tries 1,024 choices. That always gets past one false packet, and past more if the message is short. Beyond that, the message is reported as corrupt.
 
 ## Rules that must always hold
 1. If I know where a block starts and ends, and it lost or gained at most one bit, I get its exact payload.
@@ -12,6 +12,12 @@ None.
 6. Damage in one place doesn't cost me the rest of the stream, so long as its markers can be told from its blocks.
 7. When I salvage a report that's partly in doubt, no certain block overlaps a block of an intact row that says something else. README.md says what an intact row is.
 8. Intact rows cost me only the blocks that they contradict, and none if nothing else in the report is in doubt.
+9. A delivered message is exactly one that was sent with that number, short of a chance match in the checks.
+10. If as many of a message's different packets as it has pieces arrive with one slip at most in each, I get it, whatever else is in the capture.
+11. A packet that arrives with one slip at most is always found, whatever it holds and whatever is around it. One that fails its check never is.
+12. A found packet's repairs turn its span's bits into the packet as it was sent, and an intact packet has none.
+13. A packet doesn't depend on the count of spares.
+14. Receiving packets never fails, whatever the capture's bits are.
 
 ## Other rules
 - Readings fit equally well when they cost the same. Costs are counted in slips, and a slip is one dropped or extra bit.
@@ -25,3 +31,6 @@ None.
 - An empty payload is an empty stream. An empty message of bytes takes one block.
 - A block holds at most 2^31 bits of payload, which keeps its sum of positions within 64 bits.
 - A marker needs both a 0 and a 1. The weak markers that README.md warns of are accepted.
+- A packet is found however damaged its first and last markers are. Its span takes in the bits that are the fewest slips from those markers, which may be no bits at all.
+- Found packets' spans can overlap, as when a dropout leaves two packets with one marker between them.
+- A packet that a delivered message wouldn't have been sent in isn't listed with it, even if it has that message's number, length and check. It counts as another message's.
