@@ -13,6 +13,10 @@ pub fn random_bits(edit rng: random.Rng, size: Int) -> List<Bool> {
   List.filled_by(size, _ => rng.below(2) == 1)
 }
 
+pub fn random_bytes(edit rng: random.Rng, size: Int) -> List<u8> {
+  List.filled_by(size, _ => u8(rng.below(256)))
+}
+
 pub fn with_dropped(word: [Bool], at: Int) -> List<Bool> { word[..at] + word[at + 1..] }
 
 pub fn with_extra(word: [Bool], at: Int, bit: Bool) -> List<Bool> {
