@@ -5,6 +5,7 @@ pub module
 import ./src/bit_list
 import ./src/block
 import ./src/marker
+import ./src/packet
 import ./src/report
 import ./src/slip
 import ./src/span
@@ -25,6 +26,9 @@ pub type UncertainBlock = report.UncertainBlock
 pub type Repair = report.Repair
 pub type Span = span.Span
 
+// Checked messages in packets.
+pub type PacketCode = packet.PacketCode
+
 // Failures.
 pub type CodeError = block.CodeError
 pub type MarkerError = marker.MarkerError
@@ -32,6 +36,7 @@ pub type WrongPayloadSize = block.WrongPayloadSize
 pub type Unrepairable = block.Unrepairable
 pub type Ambiguous = report.Ambiguous
 pub type BadPadding = stream.BadPadding
+pub type PacketError = packet.PacketError
 
 // Reads text such as "0110". Returns none if it has any other character.
 pub fn parse_bits(text: Str) -> List<Bool>? { bit_list.parse(text) }

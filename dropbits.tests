@@ -41,4 +41,9 @@ test "each failure says what went wrong" {
     == "got 5 bits of payload, and each block holds exactly 4"
   expect "{Unrepairable {}}" == "the block has more damage than one dropped or extra bit"
   expect "{BadPadding {}}" == "the stream's payload doesn't end as a message of bytes does"
+  expect "{PacketError.piece_size_out_of_range}" == "a piece holds from 1 to 4096 bytes"
+  expect "{PacketError.number_out_of_range}" == "a message's number has to be from 0 to 65535"
+  expect "{PacketError.negative_spares}" == "the count of spares can't be negative"
+  expect "{PacketError.too_many_packets}"
+    == "a message's pieces and spares can't be more than 255 in all"
 }

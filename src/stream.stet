@@ -13,7 +13,7 @@ import ./report { Ambiguous, Report }
 const default_marker = "01011001"
 
 // The shape of a stream, which the sender and the receiver have to agree on.
-pub type StreamCode { pub readonly block: BlockCode, marker: Marker }
+pub type StreamCode { pub readonly block: BlockCode, internal readonly marker: Marker }
 
 pub data BadPadding {}
 
