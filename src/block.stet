@@ -166,6 +166,18 @@ internal fn BlockCode.intact_starts(self, received: [Bool]) -> List<Bool> {
   is_intact
 }
 
+// Returns how every block starts whose payload starts with these bits. Its check bits are none,
+// since they depend on the rest.
+internal fn opening_for(payload_start: [Bool]) -> List<Bool?> {
+  var opening = List<Bool?>()
+  for bit in payload_start {
+    while (opening.size + 1).is_power_of_two() { opening.push(none) }
+    opening.push(bit)
+  }
+
+  opening
+}
+
 // Returns none if the bits are a codeword already.
 fn BlockCode.find_repair(self, received: [Bool]) -> Slip? fails Unrepairable {
   match received.size - @size() {

@@ -1,0 +1,69 @@
+// Finds the few places in a capture where a packet's first block could start.
+//
+// Every frame starts with the sync word, so some of its stream's first bits are known. A place
+// passes if a few slips turn those into the bits that are there. This is Wu and Manber's search for
+// approximate matches, which takes a few steps for each bit, however large a block or a packet is.
+
+import ./block
+import ./frame { sync_word }
+import ./slip { max_size_change }
+import ./stream { StreamCode }
+
+// The search has a bit of a u64 for each count of matched bits, from 0 to this.
+const max_opening_size = 63
+
+// How the stream in every packet starts. A bit is none if it varies.
+data Opening { bits: List<Bool?>, max_slips: Size } where bits.size <= max_opening_size
+
+// It allows for a slip in each block, and a garbled marker if there's one between them.
+fn Opening.of(code: StreamCode) -> Opening {
+  var bits = List<Bool?>(), block_count = 0
+  for chunk in sync_word.chunks(code.block.payload_size) {
+    if block_count > 0 { bits.append(code.marker.bits.map(bit => some(bit))) }
+    if bits.size >= max_opening_size { break }
+    bits.append(known_bits(code, chunk))
+    block_count += 1
+  }
+
+  bits.truncate(max_opening_size)
+  Opening { bits, max_slips: if block_count == 1 { 1 } else { block_count + max_size_change } }
+}
+
+fn known_bits(code: StreamCode, payload_start: [Bool]) -> List<Bool?> {
+  if payload_start.size < code.block.payload_size { return block.opening_for(payload_start) }
+  whole = code.block.encode(payload_start) catch _ { panic("these bits fill one block") }
+  whole.map(bit => some(bit))
+}
+
+// Returns those places, in order.
+pub fn possible_starts(code: StreamCode, capture: [Bool]) -> List<Size> {
+  opening = Opening.of(code)
+  size = opening.bits.size
+
+  // For 0 and for 1, bit n says whether it fits the opening's nth bit from the end.
+  var fits = [u64(0); 2]
+  for at, known in opening.bits {
+    if known != true { fits[0] |= u64(1) << (size - at) }
+    if known != false { fits[1] |= u64(1) << (size - at) }
+  }
+
+  // Bit n of matches[slips] says whether the opening's last n bits start at the current index,
+  // with that many slips at most. The search runs backward, so that it finds starts and not ends.
+  var matches = List.filled_by(opening.max_slips + 1, slips => (u64(2) << slips) - 1)
+  var starts = List<Size>()
+  for at, bit in reverse capture {
+    var after_slip: u64 = 1
+    for edit matched in matches {
+      before = matched
+      matched = ((before <<% 1) & fits[Int(bit)]) | after_slip
+
+      // With one more slip, this bit could be extra, or one before it could have been dropped.
+      after_slip = matched | before | (matched <<% 1)
+    }
+
+    if (matches[opening.max_slips] >> size) & 1 == 1 { starts.push(at) }
+  }
+
+  starts.reverse()
+  starts
+}

@@ -1,0 +1,42 @@
+import random
+import ./block { BlockCode }
+import ./helpers { damaged, random_bits, random_fault }
+
+fn code_for(payload_size: Size) -> StreamCode { StreamCode.new(BlockCode.new(payload_size)) }
+
+test "a large block's opening is the sync word, around its check bits" {
+  opening = Opening.of(code_for(each(21, 64, 1 << 31)))
+  shown = opening.bits.map(known => if known is some(bit) { "{Int(bit)}" } else { "?" })
+  expect shown.join("") == "??1?110?0100110?000101101" and opening.max_slips == 1
+}
+
+// The fewest slips that turn the opening into the first few of these bits.
+fn slips_from(opening: [Bool?], bits: [Bool]) -> Int {
+  var row = List.filled_by(bits.size + 1, n => n)
+  for known in opening {
+    var next: List<Int> = [row[0] + 1]
+    for n, bit in bits {
+      next.push(if known != (not bit) { row[n] } else { min(row[n + 1], next[n]) + 1 })
+    }
+
+    row = next
+  }
+
+  row.min() else panic("a row isn't empty")
+}
+
+test "the starts are just those that a plain edit distance allows" (seed: Int) {
+  var rng = random.new(seed)
+  for payload_size in [1 + rng.below(8), 9 + rng.below(16)] {
+    code = code_for(payload_size)
+    rest = random_bits(edit rng, sync_word.size.round_up(payload_size) - sync_word.size)
+    sent = copy code.encode(sync_word + rest).first_items(70)
+    faults = List.filled_by(rng.below(4), _ => random_fault(edit rng))
+    capture = random_bits(edit rng, 5) + damaged(sent, faults)
+
+    opening = Opening.of(code)
+    expect possible_starts(code, capture) == List
+      .filled_by(capture.size, at => at)
+      .filter(at => slips_from(opening.bits, capture[at..]) <= opening.max_slips)
+  }
+}
