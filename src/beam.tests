@@ -1,0 +1,27 @@
+import ./block { BlockCode }
+import ./helpers { all_slips, all_words, bits }
+
+fn payloads_read(code: StreamCode, capture: [Bool], block_count: Size) -> List<List<Bool>> {
+  var beam = Beam.new(code, capture, 0)
+  beam.readings_of(block_count).map(
+    blocks => blocks.flat_map(span => code.block.decode(capture[span.start..span.end]).payload)
+  )
+}
+
+test "one slip anywhere in three tiny blocks leaves their payload among the readings" {
+  code = StreamCode.new(BlockCode.new(1, each(0..4)), each("001", "010", "0101"))
+  for payload in all_words(3) {
+    for slipped in all_slips(code.encode(payload)) {
+      for after in ["", "0", "1"] {
+        expect payloads_read(code, slipped + bits(after), 3).has(payload)
+      }
+    }
+  }
+}
+
+test "intact blocks have just one reading, and too few bits have none" (payload: [Bool; 32]) {
+  code = StreamCode.new(BlockCode.new(8))
+  sent = code.encode(payload)
+  expect payloads_read(code, sent + sent, 4) == [payload[..]]
+  expect payloads_read(code, sent, 5).is_empty()
+}
