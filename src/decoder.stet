@@ -254,7 +254,7 @@ fn Decoder.repairs(self, parts: [Part]) -> List<Repair> {
   repairs
 }
 
-fn Decoder.block_repair(self, extent: Span) -> Repair? {
+pub fn Decoder.block_repair(self, extent: Span) -> Repair? {
   claim every payload: List<Bool> {
     if @reads_as(extent, payload) {
       if result is some(repair) {
@@ -270,7 +270,7 @@ fn Decoder.block_repair(self, extent: Span) -> Repair? {
   :in_block(in_stream(try decoded.repair, extent))
 }
 
-fn Decoder.marker_repair(self, extent: Span) -> Repair? {
+pub fn Decoder.marker_repair(self, extent: Span) -> Repair? {
   claim (result is none) == @is_marker(extent)
   claim if result is some(repair) { @is_marker_repair(repair, extent) }
 
@@ -282,7 +282,7 @@ fn Decoder.marker_repair(self, extent: Span) -> Repair? {
   }
 }
 
-fn Decoder.block_at(self, extent: Span) -> DecodedBlock? {
+pub fn Decoder.block_at(self, extent: Span) -> DecodedBlock? {
   claim if result is some(decoded) { @mends(extent, decoded.repair, decoded.payload) }
   claim every payload: List<Bool> {
     if @reads_as(extent, payload) { result is some(decoded) and decoded.payload == payload }

@@ -23,6 +23,12 @@ pub fn with_extra(word: [Bool], at: Int, bit: Bool) -> List<Bool> {
   word[..at] + [bit] + word[at..]
 }
 
+// Drops the bit at this index, or adds a random one before or after it.
+pub fn with_slip(edit rng: random.Rng, word: [Bool], at: Int) -> List<Bool> {
+  if rng.below(2) == 0 { return with_dropped(word, at) }
+  with_extra(word, at + rng.below(2), rng.below(2) == 1)
+}
+
 // Returns everything that one slip can turn a word into.
 pub fn all_slips(word: [Bool]) -> List<List<Bool>> {
   List.filled_by(word.size, at => with_dropped(word, at))

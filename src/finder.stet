@@ -1,0 +1,106 @@
+// Finds a capture's packets, and lists their repairs.
+//
+// Each place where a packet could start is tried by itself, so nothing around a packet can hide it,
+// not even another packet that overlaps it.
+
+import ./beam { Beam }
+import ./bit_list
+import ./decoder { Decoder }
+import ./frame { Frame, PieceSize, sync_word }
+import ./opening
+import ./report { Repair }
+import ./slip { max_size_change }
+import ./span { Span }
+import ./stream { StreamCode }
+
+// A packet that passed its check. `slips` is how many its repairs stand for.
+pub data Sighting { content: Frame, span: Span, repairs: List<Repair>, slips: Int }
+
+pub data Finder { code: read StreamCode, piece_size: PieceSize, capture: [Bool] }
+
+// Returns the packets in the capture's order.
+pub fn Finder.find(self) -> List<Sighting> {
+  var found = List<Sighting>()
+  for start in opening.possible_starts(@code, @capture) {
+    for sighting in take @sightings_at(start) {
+      if edit found.last() is some(last) and last.is_same_packet(sighting) {
+        if sighting.slips < last.slips { last = sighting }
+      } else {
+        found.push(sighting)
+      }
+    }
+  }
+
+  found
+}
+
+// With a slip or two more, one packet can also be read from a nearby start, or to a nearby end. A
+// repeat may share a marker with it, but not half of its bits.
+fn Sighting.is_same_packet(self, later: Sighting) -> Bool {
+  later.span.start < @span.start + @span.size() / 2 and later.content == @content
+}
+
+// Returns each reading that passes the check, of those whose first block starts here.
+fn Finder.sightings_at(self, start: Size) -> List<Sighting> {
+  per_block = @code.block.payload_size
+  var search = Beam.new(@code, @capture, start)
+
+  // Tiny blocks have many false starts, and this keeps each from costing a whole packet's search.
+  first_blocks = search.readings_of(sync_word.size.ceil_div(per_block))
+  if not first_blocks.any(blocks => @payload_in(blocks).starts_with(sync_word)) { return [] }
+
+  search.readings_of(frame.block_count(@piece_size, per_block))
+    .filter_map(blocks => @sighting_of(blocks))
+}
+
+fn Finder.payload_in(self, blocks: [Span]) -> List<Bool> {
+  blocks.flat_map(
+    extent => (@reader().block_at(extent) else panic("a reading's blocks can be repaired")).payload
+  )
+}
+
+fn Finder.sighting_of(self, blocks: [Span]) -> Sighting? {
+  content = try Frame.from_payload(@payload_in(blocks), @piece_size)
+  first = @outer_marker(blocks[0].start, :before)
+  last = @outer_marker(blocks[blocks.size - 1].end, :after)
+
+  var repairs = List<Repair>(), slips = @marker_slips(first)
+  if @reader().marker_repair(first) is some(repair) { repairs.push(repair) }
+  for index, extent in blocks {
+    marker = if blocks.get(index + 1) is some(next) { extent.between(next) } else { last }
+    if @reader().block_repair(extent) is some(repair) { repairs.push(repair) }
+    if @reader().marker_repair(marker) is some(repair) { repairs.push(repair) }
+    slips += Int(extent.size() != @code.block.size()) + @marker_slips(marker)
+  }
+
+  Sighting { content, span: Span { start: first.start, end: last.end }, repairs, slips }
+}
+
+type Side = before | after
+
+// Returns the bits on one side of a packet's blocks that are the fewest slips from a marker. In a
+// tie, it prefers those that reach the next packet's marker, or the end of the capture.
+fn Finder.outer_marker(self, edge: Size, side: Side) -> Span {
+  sent_size = @code.marker.size()
+  extents = List.filled_by(sent_size + max_size_change + 1, size => @beside(edge, side, size))
+  extents.min_by(extent => {
+    beyond = @beside(if side is :before { extent.start } else { extent.end }, side, sent_size)
+    (@marker_slips(extent), @marker_slips(beyond) > 0 and beyond.size() > 0)
+  }) else panic("there's at least one size")
+}
+
+// Returns the `size` bits on one side of an index, or as many as the capture has there.
+fn Finder.beside(self, edge: Size, side: Side, size: Size) -> Span {
+  match side {
+    :before => Span { start: max(edge - size, 0), end: edge }
+    :after => Span { start: edge, end: min(edge + size, @capture.size) }
+  }
+}
+
+fn Finder.marker_slips(self, extent: Span) -> Int {
+  @code.marker.slips_to(bit_list.to_number(@capture[extent.start..extent.end]), extent.size())
+}
+
+fn Finder.reader(self) -> Decoder {
+  Decoder { code: @code.block, marker: @code.marker, received: @capture }
+}

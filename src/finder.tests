@@ -1,0 +1,131 @@
+import random
+import ./block { BlockCode }
+import ./helpers { all_slips, damaged, random_bits, random_bytes, random_fault, with_slip }
+import ./packet { PacketCode }
+import ./slip { Slip }
+
+fn usual_stream() -> StreamCode { StreamCode.new(BlockCode.new(64)) }
+
+// The only packet of a message that has one piece.
+fn packet_for(code: StreamCode, piece: [u8]) -> List<Bool> {
+  PacketCode.new(code, piece.size).encode(piece, 7, spares: 0)[0]
+}
+
+// Makes a packet's repairs, starting with the last so that the others' indexes stay right.
+fn mended(code: StreamCode, capture: [Bool], found: Sighting) -> List<Bool> {
+  start = found.span.start
+  var bits = copy capture[start..found.span.end]
+  for repair in reverse found.repairs {
+    bits = match repair {
+      :in_block(one) | :in_marker(one) => (Slip { ..one, at: one.at - start }).undo(bits)
+      :garbled_marker(extent) =>
+        bits[..extent.start - start] + code.marker.bits + bits[extent.end - start..]
+    }
+  }
+
+  bits
+}
+
+// Finds a capture's packets, which all have to be the one for this piece once they're repaired.
+fn sightings(code: StreamCode, piece: [u8], capture: [Bool]) -> List<Sighting> {
+  all = (Finder { code, piece_size: piece.size, capture }).find()
+  for found in all {
+    expect found.content.share.bytes == piece
+    expect mended(code, capture, found) == packet_for(code, piece)
+  }
+
+  all
+}
+
+// Half of these have tiny blocks, and most have a weak marker.
+fn random_code(edit rng: random.Rng) -> StreamCode {
+  payload_size = 1 + rng.below([3, 8, 30, 300][rng.below(4)])
+  marker = ["001", "010", "110", "0101", "00000001", "01011001"][rng.below(6)]
+  StreamCode.new(BlockCode.new(payload_size, rng.below(payload_size + 3)), marker)
+}
+
+// Returns nothing, idle fill, noise, or a part of the packet itself.
+fn random_filler(edit rng: random.Rng, sent: [Bool]) -> List<Bool> {
+  size = rng.below(sent.size / 3)
+  match rng.below(5) {
+    0 => []
+    1 => random_bits(edit rng, 2).repeat(20)
+    2 => random_bits(edit rng, 40)
+    3 => sent[..size]
+    else => sent[sent.size - size..]
+  }
+}
+
+test "a packet is found after every slip that it could have, between two that are intact" {
+  code = usual_stream()
+  sent = packet_for(code, "5")
+  for slipped in all_slips(sent) {
+    found = sightings(code, "5", sent + slipped + sent)
+    expect found.size == 3 and found[1].slips <= 1
+    expect found[0].repairs.is_empty() and found[2].repairs.is_empty()
+
+    // An extra bit at either end leaves the packet intact.
+    if not slipped.starts_with(sent) and not slipped.ends_with(sent) {
+      expect found[1].span == Span { start: sent.size, end: sent.size + slipped.size }
+    }
+  }
+}
+
+test "a packet with one slip is found with any code, whatever is in it or around it" (seed: Int) {
+  var rng = random.new(seed)
+  code = random_code(edit rng)
+  piece = random_bytes(edit rng, 1 + rng.below(3)).repeat(1 + rng.below(4))
+  sent = packet_for(code, piece)
+  before = random_filler(edit rng, sent)
+  after = random_filler(edit rng, sent)
+
+  expect sightings(code, piece, before + sent + after) is [intact]
+    and intact.span == Span { start: before.size, end: before.size + sent.size }
+    and intact.repairs.is_empty()
+
+  for at in [rng.below(40), rng.below(sent.size), sent.size - 1 - rng.below(20)] {
+    expect sightings(code, piece, before + with_slip(edit rng, sent, at) + after) is [found]
+      and found.slips <= 1
+  }
+}
+
+test "whatever is found after worse damage has the right repairs" (seed: Int) {
+  var rng = random.new(seed)
+  code = random_code(edit rng)
+  piece = random_bytes(edit rng, 2)
+  faults = List.filled_by(2 + rng.below(3), _ => random_fault(edit rng))
+  expect sightings(code, piece, damaged(packet_for(code, piece), faults)).size <= 1
+}
+
+test "a slip in every block is repaired, in the middle of noise" (seed: Int) {
+  var rng = random.new(seed)
+  code = StreamCode.new(BlockCode.new([8, 32, 64, 200][rng.below(4)]))
+  piece = random_bytes(edit rng, 32)
+  var line = packet_for(code, piece)
+  period = code.block.size() + 8
+  for block in reverse 0..line.size / period {
+    line = with_slip(edit rng, line, 8 + block * period + rng.below(code.block.size()))
+  }
+
+  expect sightings(code, piece, random_bits(edit rng, 50) + line + random_bits(edit rng, 50)).size
+    == 1
+}
+
+test "a flipped bit is repaired in a marker, and loses the packet in a block" {
+  code = usual_stream()
+  var line = packet_for(code, "5")
+  line[82] = not line[82]
+  expect sightings(code, "5", line).map(found => found.repairs)
+    == [[:garbled_marker(Span { start: 79, end: 87 })]]
+
+  line[120] = not line[120]
+  expect sightings(code, "5", line).is_empty()
+}
+
+test "packets are found though they share a marker, or the capture misses their outer ones" {
+  code = usual_stream()
+  sent = packet_for(code, "5")
+  expect sightings(code, "5", sent + sent[8..]).map(found => "{found.span}")
+    == ["0..245", "237..482"]
+  expect sightings(code, "5", sent[8..237]).map(found => "{found.span}") == ["0..229"]
+}
