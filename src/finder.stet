@@ -45,12 +45,21 @@ fn Finder.sightings_at(self, start: Size) -> List<Sighting> {
   per_block = @code.block.payload_size
   var search = Beam.new(@code, @capture, start)
 
-  // Tiny blocks have many false starts, and this keeps each from costing a whole packet's search.
-  first_blocks = search.readings_of(sync_word.size.ceil_div(per_block))
-  if not first_blocks.any(blocks => @payload_in(blocks).starts_with(sync_word)) { return [] }
-
+  if not @reads_sync_word(edit search) { return [] }
   search.readings_of(frame.block_count(@piece_size, per_block))
     .filter_map(blocks => @sighting_of(blocks))
+}
+
+// Tiny blocks have many false starts, and this gives up on most after a few blocks.
+fn Finder.reads_sync_word(self, edit search: Beam) -> Bool {
+  for size in [sync_word.size / 8, sync_word.size / 3, sync_word.size] {
+    readings = search.readings_of(size.ceil_div(@code.block.payload_size))
+    if not readings.any(blocks => @payload_in(blocks).starts_with(sync_word[..size])) {
+      return false
+    }
+  }
+
+  true
 }
 
 fn Finder.payload_in(self, blocks: [Span]) -> List<Bool> {

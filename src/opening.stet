@@ -35,35 +35,55 @@ fn known_bits(code: StreamCode, payload_start: [Bool]) -> List<Bool?> {
   whole.map(bit => some(bit))
 }
 
+// The opening fits from index `at` with this many slips, and no fewer.
+data Fit { at: Size, slips: Int }
+
 // Returns those places, in order.
 pub fn possible_starts(code: StreamCode, capture: [Bool]) -> List<Size> {
-  opening = Opening.of(code)
-  size = opening.bits.size
+  fits = Opening.of(code).fits_in(capture)
+  var starts = List<Size>()
+  for index, fit in fits {
+    // Any fit has an echo on each side, with one more slip. One slip is always tried even so.
+    is_echo = [-1, 1].any(
+      step => fits.get(index + step) is some(other)
+        and other.at == fit.at + step
+        and other.slips < fit.slips
+    )
+    if fit.slips <= 1 or not is_echo { starts.push(fit.at) }
+  }
 
-  // For 0 and for 1, bit n says whether it fits the opening's nth bit from the end.
-  var fits = [u64(0); 2]
-  for at, known in opening.bits {
-    if known != true { fits[0] |= u64(1) << (size - at) }
-    if known != false { fits[1] |= u64(1) << (size - at) }
+  starts
+}
+
+fn Opening.fits_in(self, capture: [Bool]) -> List<Fit> {
+  size = @bits.size
+
+  // For 0 and for 1, bit n says whether it agrees with the opening's nth bit from the end.
+  var agrees = [u64(0); 2]
+  for at, known in @bits {
+    if known != true { agrees[0] |= u64(1) << (size - at) }
+    if known != false { agrees[1] |= u64(1) << (size - at) }
   }
 
   // Bit n of matches[slips] says whether the opening's last n bits start at the current index,
   // with that many slips at most. The search runs backward, so that it finds starts and not ends.
-  var matches = List.filled_by(opening.max_slips + 1, slips => (u64(2) << slips) - 1)
-  var starts = List<Size>()
+  var matches = List.filled_by(@max_slips + 1, slips => (u64(2) << slips) - 1)
+  var fits = List<Fit>()
   for at, bit in reverse capture {
     var after_slip: u64 = 1
     for edit matched in matches {
       before = matched
-      matched = ((before <<% 1) & fits[Int(bit)]) | after_slip
+      matched = ((before <<% 1) & agrees[Int(bit)]) | after_slip
 
       // With one more slip, this bit could be extra, or one before it could have been dropped.
       after_slip = matched | before | (matched <<% 1)
     }
 
-    if (matches[opening.max_slips] >> size) & 1 == 1 { starts.push(at) }
+    if (matches[@max_slips] >> size) & 1 == 1 {
+      fits.push(Fit { at, slips: matches.count(matched => (matched >> size) & 1 == 0) })
+    }
   }
 
-  starts.reverse()
-  starts
+  fits.reverse()
+  fits
 }

@@ -25,7 +25,7 @@ fn slips_from(opening: [Bool?], bits: [Bool]) -> Int {
   row.min() else panic("a row isn't empty")
 }
 
-test "the starts are just those that a plain edit distance allows" (seed: Int) {
+test "the fits agree with a plain edit distance, and each with one slip is a start" (seed: Int) {
   var rng = random.new(seed)
   for payload_size in [1 + rng.below(8), 9 + rng.below(16)] {
     code = code_for(payload_size)
@@ -35,8 +35,16 @@ test "the starts are just those that a plain edit distance allows" (seed: Int) {
     capture = random_bits(edit rng, 5) + damaged(sent, faults)
 
     opening = Opening.of(code)
-    expect possible_starts(code, capture) == List
-      .filled_by(capture.size, at => at)
-      .filter(at => slips_from(opening.bits, capture[at..]) <= opening.max_slips)
+    fits =
+      List.filled_by(capture.size, at => Fit { at, slips: slips_from(opening.bits, capture[at..]) })
+    expect opening.fits_in(capture) == fits.filter(fit => fit.slips <= opening.max_slips)
+
+    starts = possible_starts(code, capture)
+    expect fits.all(fit => fit.slips > 1 or starts.has(fit.at))
   }
+}
+
+test "of an intact opening's echoes, only those with one slip are starts" {
+  code = code_for(4)
+  expect possible_starts(code, List.filled(30, false) + code.encode(sync_word)) == [29, 30, 31]
 }
