@@ -17,20 +17,28 @@ import ./stream { StreamCode }
 const max_readings = 8
 const max_extra_slips = 3
 
+// A reading's strain is a count of its recent slips. It lets a reading have a slip in every block,
+// or a few more close together, but not go far into noise.
+const strain_per_slip = 2
+const relief_per_marker = 3
+const max_strain = 11
+
 // A reading gets to index `at` with this many slips. `previous` is the index of its last cut.
-data Cut { at: Size, slips: Int, previous: Size }
+data Cut { at: Size, slips: Int = 0, strain: Int = 0, previous: Size = 0 }
 
 // The first cut is the start, and those from `first_end` on are where the readings now end.
 pub type Beam {
   code: read StreamCode,
   capture: [Bool],
+  rivals: [Size],
   cuts: List<Cut>,
   first_end: Size = 0,
   block_count: Size = 0,
 }
 
-pub fn Beam.new(code: StreamCode, capture: [Bool], start: Size) -> Beam {
-  Beam { code, capture, cuts: [Cut { at: start, slips: 0, previous: 0 }] }
+// `rivals` are the later places where other packets seem to start, in order.
+pub fn Beam.new(code: StreamCode, capture: [Bool], start: Size, rivals: [Size]) -> Beam {
+  Beam { code, capture, rivals, cuts: [Cut { at: start }] }
 }
 
 // Reads on until there are this many blocks. Returns their spans in each reading, cheapest first.
@@ -50,17 +58,17 @@ fn Beam.advance(edit self, kind: Kind) {
   sent_size = if kind is :block { @code.block.size() } else { @code.marker.size() }
   first = replace(edit @first_end, @cuts.size)
   for previous in first..@first_end {
-    from = @cuts[previous]
+    start = @cuts[previous].at
 
     // If it looks intact, then any slip at its end fits as well at the start of what follows.
-    if @slips_in(kind, from.at, sent_size) == 0 {
-      @offer(Cut { at: from.at + sent_size, slips: from.slips, previous })
+    if @slips_in(kind, start, sent_size) == 0 {
+      @extend(previous, kind, sent_size, 0)
       continue
     }
 
     for size in sent_size - max_size_change..=sent_size + max_size_change {
-      slips = @slips_in(kind, from.at, size) else continue
-      @offer(Cut { at: from.at + size, slips: from.slips + slips, previous })
+      slips = @slips_in(kind, start, size) else continue
+      @extend(previous, kind, size, slips)
     }
   }
 
@@ -76,9 +84,32 @@ fn Beam.slips_in(self, kind: Kind, start: Size, size: Size) -> Int? {
   }
 }
 
+// Adds a block or a marker to the reading that ends with one cut, unless that's too much strain.
+fn Beam.extend(edit self, previous: Size, kind: Kind, size: Size, slips: Int) {
+  from = @cuts[previous]
+  at = from.at + size
+  var strain = from.strain + strain_per_slip * slips
+  if kind is :marker {
+    strain = max(strain - relief_per_marker, 0)
+    if strain > max_strain { return }
+
+    // A packet may hold what looks like another's start. But with damage there too, it has most
+    // likely been cut short, and reading on through all the later packets would be slow.
+    if strain > 0 and @has_rival_in(Span { start: @cuts[from.previous].at, end: at }) { return }
+  }
+
+  @offer(Cut { at, slips: from.slips + slips, strain, previous })
+}
+
+// A rival at the span's end counts, and one at its start doesn't.
+fn Beam.has_rival_in(self, passed: Span) -> Bool {
+  @rivals.get(@rivals.partition_point(rival => rival <= passed.start)) is some(next)
+    and next <= passed.end
+}
+
 fn Beam.offer(edit self, cut: Cut) {
-  if edit @cuts[@first_end..].first_where(other => other.at == cut.at) is some(rival) {
-    if cut.slips < rival.slips { rival = cut }
+  if edit @cuts[@first_end..].first_where(other => other.at == cut.at) is some(kept) {
+    if cut.slips < kept.slips { kept = cut }
   } else {
     @cuts.push(cut)
   }

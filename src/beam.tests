@@ -2,7 +2,7 @@ import ./block { BlockCode }
 import ./helpers { all_slips, all_words, bits }
 
 fn payloads_read(code: StreamCode, capture: [Bool], block_count: Size) -> List<List<Bool>> {
-  var beam = Beam.new(code, capture, 0)
+  var beam = Beam.new(code, capture, 0, [])
   beam.readings_of(block_count).map(
     blocks => blocks.flat_map(span => code.block.decode(capture[span.start..span.end]).payload)
   )
@@ -24,4 +24,23 @@ test "intact blocks have just one reading, and too few bits have none" (payload:
   sent = code.encode(payload)
   expect payloads_read(code, sent + sent, 4) == [payload[..]]
   expect payloads_read(code, sent, 5).is_empty()
+}
+
+fn reads_to_end(code: StreamCode, line: Str, block_count: Size, rivals: [Size]) -> Bool {
+  capture = bits(line)
+  var beam = Beam.new(code, capture, 0, rivals)
+  not beam.readings_of(block_count).is_empty()
+}
+
+test "a reading gets past one badly garbled marker, but not far along a stuck line" {
+  code = StreamCode.new(BlockCode.new(4))
+  expect reads_to_end(code, "1010011 10100110 1010011 01011001 1010011", 3, [])
+  expect not reads_to_end(code, "1010011" + "0".repeat(100), 3, [])
+}
+
+test "a reading gets past a rival's start with one slip there, but not with two" {
+  code = StreamCode.new(BlockCode.new(4))
+  expect reads_to_end(code, "1010011 0101101 1010011", 2, [14])
+  expect reads_to_end(code, "1010011 01010001 1010011", 2, [])
+  expect not reads_to_end(code, "1010011 01010001 1010011", 2, [13])
 }

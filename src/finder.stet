@@ -20,9 +20,11 @@ pub data Finder { code: read StreamCode, piece_size: PieceSize, capture: [Bool] 
 
 // Returns the packets in the capture's order.
 pub fn Finder.find(self) -> List<Sighting> {
+  starts = opening.possible_starts(@code, @capture).filter(start => @has_sync_word_at(start))
   var found = List<Sighting>()
-  for start in opening.possible_starts(@code, @capture) {
-    for sighting in take @sightings_at(start) {
+  for start in starts {
+    rivals = starts[starts.partition_point(other => other < start + sync_word.size)..]
+    for sighting in take @sightings_at(start, rivals) {
       if edit found.last() is some(last) and last.is_same_packet(sighting) {
         if sighting.slips < last.slips { last = sighting }
       } else {
@@ -41,17 +43,15 @@ fn Sighting.is_same_packet(self, later: Sighting) -> Bool {
 }
 
 // Returns each reading that passes the check, of those whose first block starts here.
-fn Finder.sightings_at(self, start: Size) -> List<Sighting> {
-  per_block = @code.block.payload_size
-  var search = Beam.new(@code, @capture, start)
-
-  if not @reads_sync_word(edit search) { return [] }
-  search.readings_of(frame.block_count(@piece_size, per_block))
-    .filter_map(blocks => @sighting_of(blocks))
+fn Finder.sightings_at(self, start: Size, rivals: [Size]) -> List<Sighting> {
+  block_count = frame.block_count(@piece_size, @code.block.payload_size)
+  var search = Beam.new(@code, @capture, start, rivals)
+  search.readings_of(block_count).filter_map(blocks => @sighting_of(blocks))
 }
 
 // Tiny blocks have many false starts, and this gives up on most after a few blocks.
-fn Finder.reads_sync_word(self, edit search: Beam) -> Bool {
+fn Finder.has_sync_word_at(self, start: Size) -> Bool {
+  var search = Beam.new(@code, @capture, start, [])
   for size in [sync_word.size / 8, sync_word.size / 3, sync_word.size] {
     readings = search.readings_of(size.ceil_div(@code.block.payload_size))
     if not readings.any(blocks => @payload_in(blocks).starts_with(sync_word[..size])) {

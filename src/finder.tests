@@ -129,3 +129,11 @@ test "packets are found though they share a marker, or the capture misses their 
     == ["0..245", "237..482"]
   expect sightings(code, "5", sent[8..237]).map(found => "{found.span}") == ["0..229"]
 }
+
+test "a packet that's full of what looks like other packets' starts is found" (seed: Int) {
+  var rng = random.new(seed)
+  code = StreamCode.new(BlockCode.new([4, 8, 32, 64][rng.below(4)]))
+  piece = u32(0xe4c2d000).be_bytes().repeat(6)
+  sent = packet_for(code, piece)
+  expect sightings(code, piece, with_slip(edit rng, sent, rng.below(sent.size)) + sent).size == 2
+}
