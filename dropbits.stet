@@ -6,6 +6,7 @@ import ./src/bit_list
 import ./src/block
 import ./src/marker
 import ./src/packet
+import ./src/reception
 import ./src/report
 import ./src/slip
 import ./src/span
@@ -28,6 +29,11 @@ pub type Span = span.Span
 
 // Checked messages in packets.
 pub type PacketCode = packet.PacketCode
+pub type Reception = reception.Reception
+pub type Message = reception.Message
+pub type FoundPacket = reception.FoundPacket
+pub type Outcome = reception.Outcome
+pub type Delivery = reception.Delivery
 
 // Failures.
 pub type CodeError = block.CodeError

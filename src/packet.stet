@@ -1,8 +1,11 @@
-// Sends checked messages in packets, with spares.
+// Sends and receives checked messages in packets, with spares.
 //
 // A packet is the stream for one frame, with a marker before it and another after it.
 
+import ./assembly
+import ./finder { Finder }
 import ./frame { Frame, Label, PieceSize, max_packet_count, max_piece_size }
+import ./reception { Reception }
 import ./spares { Curve, Share }
 import ./stream { StreamCode }
 
@@ -56,6 +59,15 @@ pub fn PacketCode.encode(
     label,
     share: curve.share_at(u8(index)),
   }))
+}
+
+// Finds the packets in a capture, and puts their messages together. Any bits at all get an answer.
+pub fn PacketCode.decode(self, capture: [Bool]) -> Reception {
+  sightings = Finder { code: @stream, piece_size: @piece_size, capture }.find()
+  Reception {
+    messages: assembly.messages_in(sightings, @piece_size),
+    leftovers: reception.leftovers(sightings.map(found => found.span), capture.size),
+  }
 }
 
 // The last piece is filled up with zeros.

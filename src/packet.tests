@@ -1,7 +1,11 @@
 import codec
+import random
 import sha256
 import ./bit_list
 import ./block { BlockCode }
+import ./helpers { random_bits, random_bytes }
+import ./reception { Delivery, FoundPacket, Message, Outcome }
+import ./span { Span }
 
 const hundred_bytes: List<u8> = List.filled_by(100, at => u8(at))
 
@@ -9,7 +13,20 @@ fn usual_stream() -> StreamCode { StreamCode.new(BlockCode.new(64)) }
 
 fn usual_code() -> PacketCode { PacketCode.new(usual_stream()) }
 
-fn joined(packets: [List<Bool>]) -> List<Bool> { packets.flat_map(bits => bits) }
+fn delivered(bytes: [u8], rebuilt: [Size] = []) -> Outcome {
+  :delivered(Delivery { bytes, rebuilt })
+}
+
+fn outcomes(received: Reception) -> List<Outcome> {
+  received.messages.map(message => message.outcome)
+}
+
+// Receives some of the hundred bytes' packets, back to back.
+fn receive_indexes(indexes: [Size]) -> Reception {
+  code = usual_code()
+  packets = code.encode(hundred_bytes, 7, spares: 5)
+  code.decode(indexes.flat_map(index => packets[index]))
+}
 
 test "a hundred bytes give four pieces and two spares, and more spares leave those alone" {
   packets = usual_code().encode(hundred_bytes, 7)
@@ -41,7 +58,7 @@ test "packets have the layout that README.md gives" {
     "e4c2d00005000703e3b6aa9321cad8d8b3c2d04900000000",
   ]
 
-  line = bit_list.to_text(joined(usual_code().encode(hundred_bytes, 7, spares: 251)))
+  line = bit_list.to_text(usual_code().encode(hundred_bytes, 7, spares: 251).flatten())
   expect codec.hex(sha256.sha256(line))
     == "8c1a082406df09581b192a84a2298ba84e7412e8f4cc7785c3a85e88b21e47eb"
 }
@@ -62,4 +79,84 @@ test "a number, a count of spares or a piece size that's out of range is refused
   expect usual_code().encode("", 0, spares: -1) fails :negative_spares
   expect PacketCode.new(usual_stream(), each(0, 4097)) fails :piece_size_out_of_range
   expect PacketCode.new(usual_stream(), each(1, 4096)).encode("", 65_535).size == 3
+}
+
+test "six packets back to back give one message, with their exact spans" {
+  packets = List.filled_by(6, index => FoundPacket {
+    index,
+    span: Span { start: 482 * index, end: 482 * (index + 1) },
+    repairs: [],
+  })
+
+  message = Message { number: 7, length: 100, packets, outcome: delivered(hundred_bytes) }
+  expect receive_indexes([0, 1, 2, 3, 4, 5]) == Reception { messages: [message], leftovers: [] }
+}
+
+test "any four of the six, in any order, deliver the message" {
+  var left: List<Size> = [0, 1, 2, 3, 4, 5], chosen = List<Size>()
+  for _ in 0..4 { chosen.push(left.remove(each(0..left.size))) }
+  expect outcomes(receive_indexes(chosen))
+    == [delivered(hundred_bytes, left.filter(index => index < 4))]
+}
+
+test "spares rebuild the pieces that are missing, even all of them" {
+  expect outcomes(receive_indexes([5, 1, 4, 3])) == [delivered(hundred_bytes, [0, 2])]
+  expect outcomes(receive_indexes([5, 6, 7, 8])) == [delivered(hundred_bytes, [0, 1, 2, 3])]
+}
+
+test "a repeat is listed, but doesn't count as another packet" {
+  expect receive_indexes([0, 0, 1, 5]).messages is [message]
+    and message.packets.map(found => found.index) == [0, 0, 1, 5]
+    and message.outcome == :incomplete(1)
+}
+
+test "idle fill and part of a packet are left over, among two messages' packets" {
+  code = usual_code()
+  packets = code.encode(hundred_bytes, 7)
+  empty = code.encode("", 65_535)
+  received = code.decode(
+    List.filled(37, false)
+      + packets[0]
+      + empty[2]
+      + List.filled(100, true)
+      + packets[1..4].flatten()
+      + packets[4][..200]
+  )
+
+  expect outcomes(received) == [delivered(hundred_bytes), delivered("", [0])]
+  expect received.messages.map(message => (message.number, message.length))
+    == [(7, 100), (65_535, 0)]
+  expect received.leftovers.map(stretch => "{stretch}") == ["0..37", "1001..1101", "2547..2747"]
+}
+
+test "an empty capture has nothing in it, and noise is one stretch" {
+  expect usual_code().decode([]) == Reception { messages: [], leftovers: [] }
+
+  var rng = random.new(1)
+  expect usual_code().decode(random_bits(edit rng, 1_000_000))
+    == Reception { messages: [], leftovers: [Span { start: 0, end: 1_000_000 }] }
+}
+
+test "two messages with one number are kept apart, though each ends with its own CRC-32" {
+  code = usual_code()
+  first = concat(["a".repeat(60), u32(0x29bd981f).be_bytes()])
+  second = concat(["b".repeat(60), u32(0x8899a9a1).be_bytes()])
+  a = code.encode(first, 7)
+  b = code.encode(second, 7)
+  expect outcomes(code.decode(a[0] + b[1])) == [:incomplete(1), :incomplete(1)]
+  expect outcomes(code.decode(a[0] + b[1] + b[0] + a[1])) == [delivered(first), delivered(second)]
+}
+
+test "the same bytes are one message with one number, and two with two" {
+  code = usual_code()
+  capture = [1, 2, 1].flat_map(number => code.encode("same", number).flatten())
+  expect code.decode(capture).messages.map(message => (message.number, message.packets.size))
+    == [(1, 6), (2, 3)]
+}
+
+test "the last 253 of 255 packets deliver 8,096 bytes" {
+  var rng = random.new(1)
+  message = random_bytes(edit rng, 8096)
+  capture = usual_code().encode(message, 0)[2..].flatten()
+  expect outcomes(usual_code().decode(capture)) == [delivered(message, [0, 1])]
 }
