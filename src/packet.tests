@@ -160,3 +160,55 @@ test "the last 253 of 255 packets deliver 8,096 bytes" {
   capture = usual_code().encode(message, 0)[2..].flatten()
   expect outcomes(usual_code().decode(capture)) == [delivered(message, [0, 1])]
 }
+
+// This passes its own check and has the message's label, but isn't one of its packets.
+fn false_packet(code: PacketCode, message: [u8], index: u8) -> List<Bool> {
+  bytes = List.filled(code.piece_size, u8(0xee))
+  code.packet_for(Frame { label: Label.of(message, 7), share: Share { index, bytes } })
+}
+
+test "a message is corrupt if it takes a false packet to make enough" {
+  code = usual_code()
+  capture =
+    code.encode(hundred_bytes, 7)[1..4].flatten() + false_packet(code, hundred_bytes, each(0, 5))
+  expect code.decode(capture).messages is [message]
+    and message.outcome == :corrupt
+    and message.packets.size == 4
+}
+
+test "a false packet doesn't cost a message that has enough of its own, wherever it comes" {
+  code = usual_code()
+  var packets = copy code.encode(hundred_bytes, 7)[1..5]
+  at = each(0..=4)
+  packets.insert(at, false_packet(code, hundred_bytes, each(0, 1, 4, 200)))
+
+  var expected: List<Outcome> = [delivered(hundred_bytes, [0]), :incomplete(3)]
+  if at == 0 { expected.reverse() }
+  expect outcomes(code.decode(packets.flatten())) == expected
+}
+
+test "a short message gets past a false packet for each of its own" {
+  code = usual_code()
+  capture = List.filled_by(6, index => false_packet(code, hundred_bytes, u8(index)))
+    + code.encode(hundred_bytes, 7)
+  expect outcomes(code.decode(capture.flatten())) == [:corrupt, delivered(hundred_bytes)]
+}
+
+// A search found these two, which have the same check when their number is 7.
+const first_twin = "Reading 001434"
+const second_twin = "Reading 064443"
+
+expect Label.of(first_twin, 7) == Label.of(second_twin, 7)
+
+test "two messages are both delivered, in order, though their labels match" {
+  code = usual_code()
+  sent = [first_twin, "between", second_twin]
+  capture = sent.flat_map(message => code.encode(message, 7).flatten())
+  expect outcomes(code.decode(capture)) == sent.map(message => delivered(message))
+}
+
+test "a packet that two such messages have in common counts for both" {
+  code = PacketCode.new(usual_stream(), 8)
+  capture = code.encode(first_twin, 7, spares: 0).flatten() + code.encode(second_twin, 7)[1]
+  expect outcomes(code.decode(capture)) == [delivered(first_twin), delivered(second_twin)]
+}
