@@ -1,5 +1,5 @@
-// Times the encoder and the decoder on a megabyte, with three sizes of block.
-import dropbits { BlockCode, StreamCode }
+// Times the encoder and the decoders on a megabyte, with three sizes of block.
+import dropbits { BlockCode, PacketCode, StreamCode }
 import random
 
 const message_size = 1 << 20
@@ -16,6 +16,27 @@ fn time_decoding(code: StreamCode, label: Str, received: [Bool]) {
   print_rate("decoding {label} ({report.repairs.size} repairs)", received.size, start)
 }
 
+fn with_slips(code: StreamCode, sent: [Bool]) -> List<Bool> {
+  var slipped = List<Bool>()
+  for chunk in sent.chunks(blocks_per_slip * code.block.size()) { slipped.extend(chunk[1..]) }
+  slipped
+}
+
+fn time_packets(stream: StreamCode, bytes: [u8]) {
+  code = PacketCode.new(stream)
+  var sent = List<Bool>()
+  for number, message in bytes.chunks(256).list() {
+    sent.append(code.encode(message, number).flatten())
+  }
+
+  capture = with_slips(stream, sent)
+
+  start = Clock.monotonic()
+  delivered = code.decode(capture).messages.count(message => message.outcome is :delivered(_))
+  print_rate("receiving packets with slips ({delivered} messages)", capture.size, start)
+  time_decoding(stream, "those as a stream", capture)
+}
+
 fn main() {
   var rng = random.new(1)
   message = List.filled_by(message_size, _ => u8(rng.below(256)))
@@ -26,13 +47,12 @@ fn main() {
     sent = code.encode_bytes(message)
     print_rate("encoding", sent.size, start)
 
-    var slipped = List<Bool>()
-    for chunk in sent.chunks(blocks_per_slip * code.block.size()) { slipped.extend(chunk[1..]) }
-
+    slipped = with_slips(code, sent)
     time_decoding(code, "a clean stream", sent)
     time_decoding(code, "with slips", slipped)
     time_decoding(code, "with slips and a late start", slipped[code.block.size() / 2..])
     time_decoding(code, "noise", List.filled_by(sent.size, _ => rng.below(2) == 1))
     time_decoding(code, "a stuck line", List.filled(sent.size, false))
+    time_packets(code, message)
   }
 }
