@@ -17,11 +17,9 @@ import ./stream { StreamCode }
 const max_readings = 8
 const max_extra_slips = 3
 
-// A reading's strain is a count of its recent slips. It lets a reading have a slip in every block,
-// or a few more close together, but not go far into noise.
-const strain_per_slip = 2
-const relief_per_marker = 3
-const max_strain = 11
+// A reading's strain counts its slips, less some relief at each marker. This limit lets it have a
+// few slips close together, but not go far into noise.
+const max_strain = 7
 
 // A reading gets to index `at` with this many slips. `previous` is the index of its last cut.
 data Cut { at: Size, slips: Int = 0, strain: Int = 0, previous: Size = 0 }
@@ -88,17 +86,22 @@ fn Beam.slips_in(self, kind: Kind, start: Size, size: Size) -> Int? {
 fn Beam.extend(edit self, previous: Size, kind: Kind, size: Size, slips: Int) {
   from = @cuts[previous]
   at = from.at + size
-  var strain = from.strain + strain_per_slip * slips
+  var strain = from.strain + slips
   if kind is :marker {
-    strain = max(strain - relief_per_marker, 0)
     if strain > max_strain { return }
 
     // A packet may hold what looks like another's start. But with damage there too, it has most
     // likely been cut short, and reading on through all the later packets would be slow.
-    if strain > 0 and @has_rival_in(Span { start: @cuts[from.previous].at, end: at }) { return }
+    if strain > 1 and @has_rival_in(Span { start: @cuts[from.previous].at, end: at }) { return }
+    strain = max(strain - @relief(), 0)
   }
 
   @offer(Cut { at, slips: from.slips + slips, strain, previous })
+}
+
+// Two makes up for a flipped bit in every marker. But noise comes that near to a short marker.
+fn Beam.relief(self) -> Int {
+  if @code.marker.size() < 6 { 1 } else { 2 }
 }
 
 // A rival at the span's end counts, and one at its start doesn't.

@@ -44,3 +44,21 @@ test "a reading gets past a rival's start with one slip there, but not with two"
   expect reads_to_end(code, "1010011 01010001 1010011", 2, [])
   expect not reads_to_end(code, "1010011 01010001 1010011", 2, [13])
 }
+
+test "a reading gets past a flipped bit in every marker" {
+  expect reads_to_end(
+    StreamCode.new(BlockCode.new(4)),
+    "1010011" + "01010001 1010011".repeat(29),
+    30,
+    [],
+  )
+}
+
+test "a short marker doesn't let a reading go far along a stuck line" {
+  expect not reads_to_end(
+    StreamCode.new(BlockCode.new(4), "001"),
+    "1010011" + "0".repeat(200),
+    12,
+    [],
+  )
+}
