@@ -2,6 +2,7 @@
 // here for its proofs, and users can't import it.
 import ./src/bit_list
 import ./src/block { BlockCode }
+import ./src/packet { PacketCode }
 import ./src/slip { Slip }
 import ./src/stream { StreamCode }
 
@@ -111,4 +112,19 @@ pub fn trusts_no_block_beside_a_loss(code: StreamCode, received: [Bool], index: 
   parts.get(index) is not some(:lost(_))
     or (parts.get(index - 1) is not some(:certain(_))
       and parts.get(index + 1) is not some(:certain(_)))
+}
+
+pub fn more_spares_change_no_packet(
+  code: PacketCode,
+  message: [u8],
+  number: Int,
+  few: Int,
+  many: Int,
+) -> Bool {
+  require 0 <= few <= many
+  claim succeeds and result
+
+  longer = code.encode(message, number, many) catch _ { return true }
+  shorter = code.encode(message, number, few)
+  longer[..shorter.size] == shorter
 }

@@ -13,6 +13,8 @@ const max_choices = 1024
 
 // The sightings have to be in the capture's order.
 pub fn messages_in(sightings: [Sighting], piece_size: PieceSize) -> List<Message> {
+  claim are_labeled_by(result, sightings)
+
   var messages = List<Message>()
   for label, alike in sightings.group_by(found => found.content.label) {
     messages.append(Group { label, sightings: alike, piece_size }.messages())
@@ -30,6 +32,8 @@ data Solution { bytes: List<u8>, curve: Curve }
 
 // Returns each message that can be delivered, and then one for any packets that aren't theirs.
 fn Group.messages(self) -> List<Message> {
+  claim every message in result { fits(message, @label) }
+
   shares = Set.of(@sightings.map(found => found.content.share))
   var unexplained = copy shares, messages = List<Message>()
   while not unexplained.is_empty() {
@@ -49,6 +53,8 @@ fn Group.messages(self) -> List<Message> {
 
 // Looks for a message that has an unexplained share. Two messages may have others in common.
 fn Group.solve(self, unexplained: [Share], others: [Share]) -> Solution? {
+  claim if result is some(solution) { @label.is_for(solution.bytes) }
+
   shares = unexplained + others
   if shares.size < @piece_count() { return none }
 
@@ -81,6 +87,8 @@ fn next_choice(take choice: List<Int>, limit: Size) -> List<Int>? {
 }
 
 fn Group.solution_from(self, take chosen: List<Share>) -> Solution? {
+  claim if result is some(solution) { @label.is_for(solution.bytes) }
+
   if indexes_of(chosen).size < chosen.size { return none }
 
   curve = Curve.through(chosen)
@@ -120,3 +128,20 @@ fn Group.message_of(self, shares: Set<Share>, take outcome: Outcome) -> Message 
 fn Group.piece_count(self) -> Size { frame.piece_count(@label.length, @piece_size) }
 
 fn indexes_of(shares: [Share]) -> Set<u8> { Set.of(shares.map(share => share.index)) }
+
+// The claims above are written in these terms.
+
+pub spec fn are_labeled_by(messages: [Message], sightings: [Sighting]) -> Bool {
+  every message in messages {
+    any found in sightings { fits(message, found.content.label) }
+  }
+}
+
+// Whether an entry says what this label does, and any bytes pass its check.
+spec fn fits(message: Message, label: Label) -> Bool {
+  message.number == label.number and message.length == label.length and match message.outcome {
+    :delivered(delivery) => label.is_for(delivery.bytes)
+    :incomplete(needed) => needed > 0
+    :corrupt => true
+  }
+}

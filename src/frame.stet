@@ -27,6 +27,8 @@ pub data Label { number: u16, length: Length, check: u32 }
 
 // The check isn't a CRC, since that would be the same for all messages that end with their own.
 pub fn Label.of(message: [u8], number: u16) -> Label {
+  claim result.number == number and result.is_for(message)
+
   check = sha256.sha256(number.be_bytes()[..] + message).load_be32(0)
   Label { number, length: message.size, check }
 }
@@ -59,14 +61,26 @@ pub fn Frame.from_payload(payload: [Bool], piece_size: PieceSize) -> Frame? {
 }
 
 fn Frame.to_bytes(self) -> List<u8> {
+  spec end = header_size + @share.bytes.size
+
+  claim result.size == end + check_size and result[header_size..end] == @share.bytes
+  claim result.load_be64(0) == @head() and result.load_be32(8) == @label.check
+  claim result.load_be32(end) == crc.crc32(0, result[..end])
+
   var bytes = List<u8>()
-  bytes.put_be64(
-    (sync_number << 44) | (u64(@label.length) << 24) | (u64(@label.number) << 8) | u64(@share.index)
-  )
+  bytes.put_be64(@head())
   bytes.put_be32(@label.check)
   bytes.extend(@share.bytes)
   bytes.put_be32(crc.crc32(0, bytes))
   bytes
+}
+
+// The first four fields.
+fn Frame.head(self) -> u64 {
+  claim result >> 44 == sync_number and (result >> 24) & 0xfffff == @label.length
+  claim u16.wrap(result >> 8) == @label.number and u8.wrap(result) == @share.index
+
+  (sync_number << 44) | (u64(@label.length) << 24) | (u64(@label.number) << 8) | u64(@share.index)
 }
 
 fn Frame.from_bytes(bytes: [u8], piece_size: PieceSize) -> Frame? {
@@ -84,4 +98,15 @@ fn Frame.from_bytes(bytes: [u8], piece_size: PieceSize) -> Frame? {
     label: Label { number: u16.wrap(head >> 8), length, check: bytes.load_be32(8) },
     share: Share { index, bytes: bytes[header_size..end] },
   }
+}
+
+// Whether a message has this label's length and passes its check. It's for use in claims.
+pub spec fn Label.is_for(self, message: [u8]) -> Bool {
+  message.size == @length and sha256.sha256(@number.be_bytes()[..] + message).load_be32(0) == @check
+}
+
+pub proof fn bytes_read_back(sent: Frame, piece_size: PieceSize) {
+  require sent.share.bytes.size == piece_size, sent.share.index < 255
+  require sent.label.length <= 255 * piece_size
+  claim Frame.from_bytes(sent.to_bytes(), piece_size) == sent
 }

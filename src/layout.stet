@@ -48,6 +48,19 @@ pub proof fn stream_ends_with_block(code: BlockCode, marker: [Bool], bits: [Bool
   }
 }
 
+pub proof fn stream_size(code: BlockCode, marker: [Bool], bits: [Bool], block_count: Int) {
+  require is_stream(code, marker, bits), bits.size > 0
+  require stream_payload(code, marker, bits).size == block_count * code.payload_size
+  decreases bits.size
+  claim bits.size == block_count * (code.size() + marker.size) - marker.size
+
+  last = bits.size - code.size()
+  block.block_has_full_payload(code, bits[last..])
+  if last > 0 {
+    stream_size(code, marker, bits[..last - marker.size], block_count - 1)
+  }
+}
+
 // A stream that's cut after any of its blocks is still a stream.
 pub proof fn stream_can_be_cut(code: BlockCode, marker: [Bool], bits: [Bool], start: Int) {
   require is_stream(code, marker, bits), marker.size > 0

@@ -5,6 +5,7 @@
 import ./assembly
 import ./finder { Finder }
 import ./frame { Frame, Label, PieceSize, max_packet_count, max_piece_size }
+import ./layout
 import ./reception { Reception }
 import ./spares { Curve, Share }
 import ./stream { StreamCode }
@@ -36,6 +37,11 @@ pub PacketError is Shown {
 // `piece_size` is how many of a message's bytes each packet holds.
 pub fn PacketCode.new(take stream: StreamCode, piece_size: Int = default_piece_size) -> PacketCode
     fails PacketError {
+  claim succeeds == (1 <= piece_size <= 4096)
+  claim if succeeds {
+    result.piece_size == piece_size and identical(result.stream, old stream)
+  }
+
   if not (1 <= piece_size <= max_piece_size) { fail :piece_size_out_of_range }
   PacketCode { stream, piece_size }
 }
@@ -48,6 +54,14 @@ pub fn PacketCode.encode(
   number: Int,
   spares: Int = default_spare_count,
 ) -> List<List<Bool>> fails PacketError {
+  spec pieces = max((message.size + @piece_size - 1) / @piece_size, 1)
+
+  claim succeeds == (0 <= number <= 65_535 and spares >= 0 and pieces + spares <= 255)
+  claim if succeeds { result.size == pieces + spares }
+  claim if succeeds {
+    every bits in result { bits.size == @packet_size() }
+  }
+
   checked_number = u16.of(number) else fail :number_out_of_range
   piece_count = frame.piece_count(message.size, @piece_size)
   if spares < 0 { fail :negative_spares }
@@ -63,6 +77,10 @@ pub fn PacketCode.encode(
 
 // Finds the packets in a capture, and puts their messages together. Any bits at all get an answer.
 pub fn PacketCode.decode(self, capture: [Bool]) -> Reception {
+  spec reader = Finder { code: @stream, piece_size: @piece_size, capture }
+
+  claim assembly.are_labeled_by(result.messages, reader.find())
+
   sightings = Finder { code: @stream, piece_size: @piece_size, capture }.find()
   Reception {
     messages: assembly.messages_in(sightings, @piece_size),
@@ -78,7 +96,23 @@ fn PacketCode.piece_of(self, message: [u8], index: u8) -> Share {
 }
 
 fn PacketCode.packet_for(self, content: Frame) -> List<Bool> {
+  require content.share.bytes.size == @piece_size
+  claim result.size == @packet_size()
+
   payload = content.to_payload(@stream.block.payload_size)
   blocks = @stream.encode(payload) catch _ { panic("a frame fills its last block") }
+  proof layout.stream_size(
+    @stream.block,
+    @stream.marker.bits,
+    blocks,
+    payload.size / @stream.block.payload_size,
+  )
   @stream.marker.bits + blocks + @stream.marker.bits
+}
+
+// The blocks that hold a piece and 16 bytes, a marker for each, and one more. It's for use in
+// claims.
+spec fn PacketCode.packet_size(self) -> Int {
+  block_count = (8 * (@piece_size + 16)).ceil_div(@stream.block.payload_size)
+  block_count * (@stream.block.size() + @stream.marker.size()) + @stream.marker.size()
 }

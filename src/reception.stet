@@ -27,14 +27,28 @@ pub data Delivery { bytes: List<u8>, rebuilt: List<Size> }
 // Returns the stretches of `size` bits that are outside all these spans.
 pub fn leftovers(take spans: List<Span>, size: Size) -> List<Span> {
   require spans.all(found => found.start < found.end <= size)
+  claim every at in 0..size { covers(result, at) != covers(old spans, at) }
+  claim every stretch in result { stretch.start < stretch.end <= size }
+  claim every index in 1..result.size { result[index - 1].end < result[index].start }
 
   spans.sort_by(found => found.start)
+  prove every at in 0..size { covers(spans, at) == covers(old spans, at) }
   var stretches = List<Span>(), covered = 0
-  for found in spans {
+  for index, found in spans {
+    invariant 0 <= covered <= size
+    invariant every at in 0..covered { covers(stretches, at) != covers(spans, at) }
+    invariant every earlier in 0..index { spans[earlier].end <= covered }
+    invariant every stretch in stretches { stretch.start < stretch.end < covered }
+
     if covered < found.start { stretches.push(Span { start: covered, end: found.start }) }
     covered = max(covered, found.end)
   }
 
   if covered < size { stretches.push(Span { start: covered, end: size }) }
   stretches
+}
+
+// Whether any of these spans has this bit. It's for use in claims.
+spec fn covers(spans: [Span], at: Int) -> Bool {
+  any extent in spans { extent.start <= at < extent.end }
 }
