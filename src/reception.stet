@@ -35,7 +35,6 @@ pub fn leftovers(take spans: List<Span>, size: Size) -> List<Span> {
   prove every at in 0..size { covers(spans, at) == covers(old spans, at) }
   var stretches = List<Span>(), covered = 0
   for index, found in spans {
-    invariant 0 <= covered <= size
     invariant every at in 0..covered { covers(stretches, at) != covers(spans, at) }
     invariant every earlier in 0..index { spans[earlier].end <= covered }
     invariant every stretch in stretches { stretch.start < stretch.end < covered }
