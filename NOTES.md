@@ -1,7 +1,7 @@
 # Notes
 
 ## Open questions
-- Does "whatever else is in the capture", in rule 10, cover any number of *false* packets? Those pass their own check and carry a message's number, length and check, but aren't its packets, which takes a forger or a chance match. Telling them apart means trying every choice of packets, which could take for ever. So the receiver tries 1,024 choices. That always gets past one false packet, and past more if the message is short. Beyond that, the message is reported as corrupt.
+- Does "whatever else is in the capture", in rule 10, cover any number of *false* packets? Those pass their own check and carry a message's number, length and check, but aren't its packets, which takes a forger or a chance match. Telling them apart means trying every choice of packets, which could take forever. So the receiver tries 1,024 choices. That always gets past one false packet, and past more if the message is short. Beyond that, the message is reported as corrupt.
 
 ## Rules that must always hold
 1. If I know where a block starts and ends, and it lost or gained at most one bit, I get its exact payload.

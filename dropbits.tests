@@ -11,6 +11,20 @@ test "a message survives two slips" {
   expect code.bytes_of(decoded).utf8_lossy() == "Meet me at nine."
 }
 
+test "a message in packets survives idle zeros, a flipped bit and a slip" {
+  code = PacketCode.new(StreamCode.new(BlockCode.new(64)))
+  packets = code.encode("Meet me at the old lighthouse at nine.", 7)
+
+  var capture = List.filled(37, false) + packets.flatten()
+  capture[150] = not capture[150]
+  capture.remove(700)
+
+  expect code.decode(capture).messages is [message]
+    and message.packets.map(found => (found.index, found.repairs.size)) == [(1, 1), (2, 0), (3, 0)]
+    and message.outcome is :delivered(delivery)
+    and delivery.bytes.utf8_lossy() == "Meet me at the old lighthouse at nine."
+}
+
 test "a single block is repaired" {
   code = BlockCode.new(4)
   expect bits_to_text(code.encode([true, false, true, true])) == "1010011"
