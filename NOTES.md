@@ -1,8 +1,5 @@
 # Notes
 
-## Open questions
-- Does "whatever else is in the capture", in rule 10, cover any number of *false* packets? Those pass their own check and carry a message's number, length and check, but aren't its packets, which takes a forger or a chance match. Telling them apart means trying every choice of packets, which could take forever. So the receiver tries 1,024 choices. That always gets past one false packet, and past more if the message is short. Beyond that, the message is reported as corrupt.
-
 ## Rules that must always hold
 1. If I know where a block starts and ends, and it lost or gained at most one bit, I get its exact payload.
 2. A block is never accepted unless it's within one slip of what the encoder writes for that payload.
@@ -13,7 +10,7 @@
 7. When I salvage a report that's partly in doubt, no certain block overlaps a block of an intact row that says something else. README.md says what an intact row is.
 8. Intact rows cost me only the blocks that they contradict, and none if nothing else in the report is in doubt.
 9. A delivered message is exactly one that was sent with that number, short of a chance match in the checks.
-10. If as many of a message's different packets as it has pieces arrive with one slip at most in each, I get it, whatever else is in the capture.
+10. If as many of a message's different packets as it has pieces arrive with one slip at most in each, I get it, whatever else is in the capture, short of too many *false* packets. Those pass their own check and carry the message's number, length and check, but aren't its packets. The receiver tries 1,024 choices of packets, which always gets past one false packet, and past more if the message is short. Beyond that, the message may be reported as corrupt.
 11. A packet that arrives with one slip at most is always found, whatever it holds and whatever is around it. One that fails its check never is.
 12. A found packet's repairs turn its span's bits into the packet as it was sent, and an intact packet has none.
 13. A packet doesn't depend on the count of spares.
