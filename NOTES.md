@@ -1,5 +1,8 @@
 # Notes
 
+## Open questions
+- What should `decode_either_way` give for bits that fit equally well both ways up? The ticket only says that they aren't inverted. Rule 4 forbids picking a way, so the blocks that the two ways disagree about are in doubt. That's common for a stream of one block with a slip. With a few codes, it even happens to an undamaged stream of one block, where rules 3 and 4 can't both hold, and rule 4 wins. README.md lists those codes.
+
 ## Rules that must always hold
 1. If I know where a block starts and ends, and it lost or gained at most one bit, I get its exact payload.
 2. A block is never accepted unless it's within one slip of what the encoder writes for that payload.
@@ -15,6 +18,7 @@
 12. A found packet's repairs turn its span's bits into the packet as it was sent, and an intact packet has none.
 13. A packet doesn't depend on the count of spares.
 14. Receiving packets never fails, whatever the capture's bits are.
+15. With 64-bit payloads and the default marker and remainder, `decode_either_way` gives me what was sent in an undamaged stream, with no repairs, whichever way round the wires are.
 
 ## Other rules
 - Readings fit equally well when they cost the same. Costs are counted in slips, and a slip is one dropped or extra bit.
@@ -24,6 +28,8 @@
 - A block beside a lost stretch is uncertain, even if it's intact. So is a repaired block beside a marker with more than one slip.
 - A report takes its spans and repairs from one of the best readings, and that reading's markers decide whether a block is beside a garbled one. So a slip on each side of a marker can be reported as one garbled marker.
 - A lost stretch runs up to the next block's start, so it takes in the marker before that block.
+- A stream is inverted only if its best readings cost less with every bit flipped. If both ways up cost the same, the best readings of both are lined up together, and a block is certain only if it's certain both ways, with the same payload.
+- In such a tie, each way up is judged by its own markers and its own intact rows. Certain blocks' spans and the repairs are those of the bits as they arrived.
 - The streams of `encode` and `encode_bytes` keep their format, with no CRC, block numbers or scrambling.
 - An empty payload is an empty stream. An empty message of bytes takes one block.
 - A block holds at most 2^31 bits of payload, which keeps its sum of positions within 64 bits.
