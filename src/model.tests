@@ -9,7 +9,7 @@ pub data Piece { kind: PieceKind, start: Int, end: Int }
 pub fn Piece.of(self, received: [Bool]) -> List<Bool> { copy received[@start..@end] }
 
 // The cheapest readings of the bits up to some index.
-data Best { cost: Int = 0, readings: List<List<Piece>> = [] }
+pub data Best { cost: Int = 0, readings: List<List<Piece>> = [] }
 
 fn Best.offer(edit self, before: Best, piece: Piece, piece_cost: Int) {
   if before.readings.is_empty() { return }
@@ -21,6 +21,10 @@ fn Best.offer(edit self, before: Best, piece: Piece, piece_cost: Int) {
 }
 
 pub fn best_readings(code: BlockCode, marker: [Bool], received: [Bool]) -> List<List<Piece>> {
+  best_of(code, marker, received).readings
+}
+
+pub fn best_of(code: BlockCode, marker: [Bool], received: [Bool]) -> Best {
   slip = code.size() + marker.size
   var before_block = List.filled(received.size + 1, Best {})
   var after_block = List.filled(received.size + 1, Best {})
@@ -41,7 +45,7 @@ pub fn best_readings(code: BlockCode, marker: [Bool], received: [Bool]) -> List<
     }
   }
 
-  after_block[received.size].readings
+  after_block[received.size]
 }
 
 pub fn block_slips(code: BlockCode, bits: [Bool]) -> Int {

@@ -40,7 +40,8 @@ const gap_opens: u8 = 1
 const gap_goes_on: u8 = 2
 const gap_closes: u8 = 4
 
-pub type Trellis { block_size: Size, marker_size: Size, steps: List<Steps> }
+// `cost` is that of each best reading. It can be compared with another stream's of the same code.
+pub type Trellis { pub readonly cost: Int, block_size: Size, marker_size: Size, steps: List<Steps> }
 
 pub fn Trellis.new(code: BlockCode, marker: Marker, received: [Bool]) -> Trellis {
   // Costs are scaled to keep them whole.
@@ -85,7 +86,7 @@ pub fn Trellis.new(code: BlockCode, marker: Marker, received: [Bool]) -> Trellis
     end_costs.push(blocks.cost)
   }
 
-  Trellis { block_size: code.size(), marker_size: marker.size(), steps }
+  Trellis { cost: end_costs.back(1), block_size: code.size(), marker_size: marker.size(), steps }
 }
 
 // Returns the points that the cheapest paths to this one come from. Those that leave a piece

@@ -1,5 +1,5 @@
 import ./helpers { Fault, damaged }
-import ./model { Piece, best_readings }
+import ./model { Piece, best_of, best_readings }
 import ./stream { StreamCode }
 
 // Lists the paths to a point. `gap_end` is where the gap closes, if the point is in one.
@@ -31,4 +31,11 @@ test "the trellis holds exactly the best readings" (payload: [Bool; 20], faults:
   end = Point { at: received.size, state: :block_end }
   found = Trellis.new(code, separator, received).readings(end, end.at)
   expect Set.of(found) == Set.of(best_readings(code, separator.bits, received))
+}
+
+test "the trellis has the best readings' cost" (payload: [Bool; 20], faults: [Fault?; 4]) {
+  code = StreamCode.new(BlockCode.new(each(4, 10)), each("001", "001011"))
+  received = damaged(code.encode(payload), faults.filter_map(fault => fault))
+  expect Trellis.new(code.block, code.marker, received).cost
+    == best_of(code.block, code.marker.bits, received).cost
 }
