@@ -97,3 +97,49 @@ fn add_blocks(
     }))
   }
 }
+
+// Returns a stream's stretches as they are when the readings behind `rivals` are just as good. Only
+// the blocks that both count alike stay in step, so swapping the two gives each block's rival at
+// the same index.
+pub fn lined_up_with(stretches: [Stretch], rivals: [Stretch], size: Size) -> List<Stretch> {
+  rival_index_by_start = Map.of_pairs(section_starts(rivals))
+  cuts = section_starts(stretches).filter_map(((at, index)) => some(Cut {
+    at,
+    index,
+    rival_index: try rival_index_by_start.get(at),
+  }))
+
+  var lined_up = List<Stretch>()
+  for n, from in cuts {
+    to = cuts.get(n + 1) else Cut { at: size, index: stretches.size, rival_index: rivals.size }
+    own = stretches[from.index..to.index]
+    others = rivals[from.rival_index..to.rival_index]
+    if own.size == others.size and are_in_step(own) and are_in_step(others) {
+      lined_up.extend(own)
+    } else {
+      lined_up.push(:out_of_step(Span { start: from.at, end: to.at }))
+    }
+  }
+
+  lined_up
+}
+
+// A bit at which two lists of stretches both start a section, and that section's index in each.
+data Cut { at: Size, index: Size, rival_index: Size }
+
+// Returns the bit at which each section starts, and the index of its first stretch.
+fn section_starts(stretches: [Stretch]) -> List<(Size, Size)> {
+  var starts = List<(Size, Size)>()
+  for index, stretch in stretches {
+    match stretch {
+      :out_of_step(bits) => starts.push((bits.start, index))
+      :in_step(extents) => if extents.all.all(extent => extent.start == extents.chosen.start) {
+        starts.push((extents.chosen.start, index))
+      }
+    }
+  }
+
+  starts
+}
+
+fn are_in_step(stretches: [Stretch]) -> Bool { stretches.all(stretch => stretch is :in_step(_)) }

@@ -46,3 +46,39 @@ test "each block has the spans that the best readings give it" (
 
   expect blocks.has(chosen)
 }
+
+fn block_at(starts: [Size], end: Size) -> Stretch {
+  all = starts.map(start => Span { start, end })
+  :in_step(Extents { chosen: all[0], all })
+}
+
+fn lost_at(start: Size, end: Size) -> Stretch { :out_of_step(Span { start, end }) }
+
+test "stretches line up with themselves" (payload: [Bool; 20], faults: [Fault; 3]) {
+  received = damaged(StreamCode.new(BlockCode.new(4), "0011").encode(payload), faults)
+  stretches = stretches_of(received)
+  expect lined_up_with(stretches, stretches, received.size) == stretches
+}
+
+test "blocks stay in step with as many rivals, wherever those start" {
+  own = [block_at([0], 7), block_at([11], 19)]
+  expect lined_up_with(own, [block_at([0], 8), block_at([12], 19)], 19) == own
+}
+
+test "a rival's loss reaches as far as the nearest starts that all the readings share" {
+  own = [block_at([0], 7), block_at([11], 18), block_at([22], 29), block_at([33], 40)]
+  rivals = [own[0], lost_at(11, 21), block_at([21], 29), own[3]]
+  expect lined_up_with(own, rivals, 40) == [own[0], lost_at(11, 33), own[3]]
+  expect lined_up_with(rivals, own, 40) == [own[0], lost_at(11, 33), own[3]]
+}
+
+test "blocks are out of step with another number of rivals" {
+  own = [block_at([0], 8), block_at([12], 21)]
+  rivals = [block_at([0], 5), block_at([7], 12), block_at([14], 21)]
+  expect lined_up_with(own, rivals, 21) == [lost_at(0, 21)]
+}
+
+test "a start that only some readings have doesn't confine a rival's loss" {
+  own = [block_at([0], 7), block_at([11, 12], 19)]
+  expect lined_up_with(own, [own[0], lost_at(11, 19)], 19) == [lost_at(0, 19)]
+}
