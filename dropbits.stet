@@ -11,6 +11,7 @@ import ./src/report
 import ./src/slip
 import ./src/span
 import ./src/stream
+import ./src/wiring
 
 // Single blocks.
 pub type BlockCode = block.BlockCode
@@ -21,6 +22,7 @@ pub type SlipKind = slip.SlipKind
 // Streams.
 pub type StreamCode = stream.StreamCode
 pub type Report = report.Report
+pub type EitherWay = wiring.EitherWay
 pub type Part = report.Part
 pub type CertainBlock = report.CertainBlock
 pub type UncertainBlock = report.UncertainBlock

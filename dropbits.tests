@@ -11,6 +11,16 @@ test "a message survives two slips" {
   expect code.bytes_of(decoded).utf8_lossy() == "Meet me at nine."
 }
 
+test "a message survives a slip and swapped wires" {
+  code = StreamCode.new(BlockCode.new(64))
+  var line = code.encode_bytes("Meet me at nine.").map(bit => not bit)
+  line.remove(100)
+
+  decoded: EitherWay = code.decode_either_way(line)
+  expect decoded.is_inverted
+  expect code.bytes_of(decoded.report).utf8_lossy() == "Meet me at nine."
+}
+
 test "a message in packets survives idle zeros, a flipped bit and a slip" {
   code = PacketCode.new(StreamCode.new(BlockCode.new(64)))
   packets = code.encode("Meet me at the old lighthouse at nine.", 7)

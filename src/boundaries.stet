@@ -21,11 +21,15 @@ pub data Extents { chosen: Span, all: List<Span> } where all.has(chosen)
 // Returns the shortest span that covers them all.
 pub fn Extents.covered(self) -> Span {
   var whole = @chosen
-  for extent in @all {
-    whole = Span { start: min(whole.start, extent.start), end: max(whole.end, extent.end) }
-  }
-
+  for extent in @all { whole = whole.joined(extent) }
   whole
+}
+
+pub fn Stretch.covered(self) -> Span {
+  match self {
+    :in_step(extents) => extents.covered()
+    :out_of_step(bits) => bits
+  }
 }
 
 // Returns the stretches of a stream of `size` bits, in order.

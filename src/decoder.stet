@@ -29,7 +29,7 @@ pub fn Decoder.decode(self) -> Report {
 }
 
 // Only one reading can cost nothing, so if there is one, there's no need to look for its rivals.
-fn Decoder.read_undamaged(self) -> Report? {
+pub fn Decoder.read_undamaged(self) -> Report? {
   spec is_undamaged = is_stream(@code, @marker.bits, @received)
 
   claim never panics
@@ -85,7 +85,23 @@ fn Decoder.search(self) -> Report {
   claim @invents_no_repair(result.parts, result.repairs)
   claim @salvages_nothing_contradicted(result.parts)
 
-  stretches = boundaries.find(Trellis.new(@code, @marker, @received), @received.size)
+  @report_on(@fit().stretches)
+}
+
+// What the best readings cost, and how they line up.
+pub data Fit { cost: Int, stretches: List<Stretch> }
+
+pub fn Decoder.fit(self) -> Fit {
+  trellis = Trellis.new(@code, @marker, @received)
+  Fit { cost: trellis.cost, stretches: boundaries.find(trellis, @received.size) }
+}
+
+pub fn Decoder.report_on(self, stretches: [Stretch]) -> Report {
+  claim @bears_out(result.parts) and doubts_beside_losses(result.parts)
+  claim @lists_every_repair(result.parts, result.repairs)
+  claim @invents_no_repair(result.parts, result.repairs)
+  claim @salvages_nothing_contradicted(result.parts)
+
   var parts = @parts_of(stretches)
   @doubt_contradicted(edit parts, stretches)
   repairs = @repairs(parts)
@@ -94,7 +110,7 @@ fn Decoder.search(self) -> Report {
 
 // Returns a part for each stretch, going by the best readings alone. A block is certain exactly
 // when nothing beside it puts it in doubt, and all the spans that they give it have one payload.
-fn Decoder.parts_of(self, stretches: [Stretch]) -> List<Part> {
+pub fn Decoder.parts_of(self, stretches: [Stretch]) -> List<Part> {
   claim result.size == stretches.size
   claim every index, part in result {
     match (part, stretches[index]) {
@@ -178,7 +194,7 @@ fn Decoder.is_framed(self, stretches: [Stretch], index: Size, extent: Span) -> B
 // A payload that repeats may read just as well from another bit, and after heavy damage the wrong
 // reading can be the cheapest. So once any part is in doubt, so is each block that an intact row
 // contradicts.
-fn Decoder.doubt_contradicted(self, edit parts: List<Part>, stretches: [Stretch]) {
+pub fn Decoder.doubt_contradicted(self, edit parts: List<Part>, stretches: [Stretch]) {
   proved require @bears_out(parts)
   claim parts.size == (old parts).size
   claim if (old parts).all(part => part is :certain(_)) {
@@ -235,7 +251,7 @@ fn Decoder.candidates_for(self, found: CertainBlock, row_blocks: [Bool]) -> List
   candidates
 }
 
-fn Decoder.repairs(self, parts: [Part]) -> List<Repair> {
+pub fn Decoder.repairs(self, parts: [Part]) -> List<Repair> {
   proved require @bears_out(parts)
   claim @lists_every_repair(parts, result) and @invents_no_repair(parts, result)
 

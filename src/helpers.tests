@@ -23,6 +23,8 @@ pub fn with_extra(word: [Bool], at: Int, bit: Bool) -> List<Bool> {
   word[..at] + [bit] + word[at..]
 }
 
+pub fn with_all_flipped(word: [Bool]) -> List<Bool> { word.map(bit => not bit) }
+
 // Drops the bit at this index, or adds a random one before or after it.
 pub fn with_slip(edit rng: random.Rng, word: [Bool], at: Int) -> List<Bool> {
   if rng.below(2) == 0 { return with_dropped(word, at) }

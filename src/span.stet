@@ -11,6 +11,11 @@ internal fn Span.between(self, other: Span) -> Span {
   Span { start: min(@end, other.end), end: max(@start, other.start) }
 }
 
+// Returns the shortest span that covers both.
+internal fn Span.joined(self, other: Span) -> Span {
+  Span { start: min(@start, other.start), end: max(@end, other.end) }
+}
+
 pub Span is Shown {
   fn text(self) -> Text { "{@start}..{@end}" }
 }

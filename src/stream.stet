@@ -7,6 +7,7 @@ import ./layout { is_stream, stream_payload }
 import ./marker { Marker, MarkerError }
 import ./padding
 import ./report { Ambiguous, Report }
+import ./wiring { BothWays, EitherWay }
 
 // In trials, eight bits let far less noise pass for blocks than six did, and this pattern left the
 // fewest ties of those that were tried.
@@ -65,6 +66,15 @@ pub fn StreamCode.decode(self, received: [Bool]) -> Report {
   claim reader.salvages_nothing_contradicted(result.parts)
 
   Decoder { code: @block, marker: @marker, received }.decode()
+}
+
+// Decodes a whole stream that may have had every bit flipped. The report is what `decode` gives for
+// the way up that fits better. If both fit equally well, it's certain only of what they agree on.
+pub fn StreamCode.decode_either_way(self, received: [Bool]) -> EitherWay {
+  opposite = received.map(bit => not bit)
+  upright = Decoder { code: @block, marker: @marker, received }
+  flipped = Decoder { code: @block, marker: @marker, received: opposite }
+  BothWays { upright, flipped }.decode()
 }
 
 // Encodes any number of bytes, and pads them to fill the last block.

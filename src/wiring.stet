@@ -1,0 +1,89 @@
+// Decodes a stream that may have had every bit flipped, as it does if a pair's wires are swapped.
+
+import ./boundaries { Stretch }
+import ./decoder { Decoder }
+import ./report { Part, Report, UncertainBlock }
+import ./span { Span }
+
+// `is_inverted` is true only if the bits fit better with every one flipped. The report's payloads,
+// candidates and repaired bits are then those of the flipped bits, which is the sender's way up.
+pub data EitherWay { report: Report, is_inverted: Bool }
+
+// One decoder has the bits as they arrived, and the other has them all flipped.
+pub data BothWays { upright: Decoder, flipped: Decoder }
+
+pub fn BothWays.decode(self) -> EitherWay {
+  // Only an undamaged stream costs nothing, so no search is needed to know that it fits best.
+  match (@upright.read_undamaged(), @flipped.read_undamaged()) {
+    (none, none) => @search()
+    (some(own), none) => EitherWay { report: own, is_inverted: false }
+    (none, some(rival)) => EitherWay { report: rival, is_inverted: true }
+    (some(own), some(rival)) => {
+      // A marker is never intact both ways up, so there's one block at most.
+      parts = agreed_parts(own.parts, rival.parts, [Span { start: 0, end: @size() }])
+      EitherWay { report: Report { parts, repairs: [] }, is_inverted: false }
+    }
+  }
+}
+
+fn BothWays.size(self) -> Size { @upright.received.size }
+
+fn BothWays.search(self) -> EitherWay {
+  own = @upright.fit()
+  rival = @flipped.fit()
+  if rival.cost < own.cost {
+    EitherWay { report: @flipped.report_on(rival.stretches), is_inverted: true }
+  } else if own.cost < rival.cost {
+    EitherWay { report: @upright.report_on(own.stretches), is_inverted: false }
+  } else {
+    EitherWay { report: @report_on_tie(own.stretches, rival.stretches), is_inverted: false }
+  }
+}
+
+// Neither way up may be given as the answer, so this keeps only what they agree on.
+fn BothWays.report_on_tie(self, own: [Stretch], rivals: [Stretch]) -> Report {
+  own_stretches = boundaries.lined_up_with(own, rivals, @size())
+  rival_stretches = boundaries.lined_up_with(rivals, own, @size())
+  covered = List.filled_by(
+    own_stretches.size,
+    index => own_stretches[index].covered().joined(rival_stretches[index].covered()),
+  )
+
+  own_parts = @upright.parts_of(own_stretches)
+  rival_parts = @flipped.parts_of(rival_stretches)
+
+  // Intact rows only count once something is in doubt, which may be by a disagreement alone.
+  var own_agreed = agreed_parts(own_parts, rival_parts, covered)
+  var rival_agreed = agreed_parts(rival_parts, own_parts, covered)
+  @upright.doubt_contradicted(edit own_agreed, own_stretches)
+  @flipped.doubt_contradicted(edit rival_agreed, rival_stretches)
+
+  parts = agreed_parts(own_agreed, rival_agreed, covered)
+  repairs = @upright.repairs(parts)
+  Report { parts, repairs }
+}
+
+// `covered` has the span that each part takes if it's uncertain.
+fn agreed_parts(parts: [Part], rivals: [Part], covered: [Span]) -> List<Part> {
+  List.filled_by(parts.size, index => agreed_part(parts[index], rivals[index], covered[index]))
+}
+
+// A block stays certain only if its rival is certain of the same payload.
+fn agreed_part(own: Part, rival: Part, covered: Span) -> Part {
+  match (own, rival) {
+    (:lost(_), _) => own
+    (:certain(found), :certain(other)) if found.payload == other.payload => own
+    else => {
+      candidates = Set.of(payloads_of(own) + payloads_of(rival)).keys()
+      :uncertain(UncertainBlock { span: covered, candidates })
+    }
+  }
+}
+
+fn payloads_of(part: Part) -> List<List<Bool>> {
+  match part {
+    :certain(found) => [found.payload]
+    :uncertain(found) => found.candidates
+    :lost(_) => []
+  }
+}
