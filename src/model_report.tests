@@ -31,6 +31,69 @@ pub fn Model.allowed_reports(self) -> List<Report> {
   })
 }
 
+// The reports that are allowed if the best readings of `rival`, which has the flipped bits, are
+// just as good. There's one for each choice of a reading from each way up.
+pub fn Model.allowed_reports_in_tie(self, rival: Model) -> List<Report> {
+  if @received.is_empty() { return [Report { parts: [], repairs: [] }] }
+  own_readings = best_readings(@code, @marker, @received)
+  readings = own_readings + best_readings(@code, @marker, rival.received)
+  slots = line_up(readings, @received.size)
+  rival_verdicts = rival.verdicts(slots, own_readings.size, readings.size)
+
+  var reports = List<Report>()
+  for own in @verdicts(slots, 0, own_readings.size) {
+    for other in rival_verdicts {
+      var parts = List.filled_by(
+        slots.size,
+        index => compared(slots[index], own.without_rows[index], other.without_rows[index]),
+      )
+      if parts.any(part => part is not :certain(_)) {
+        for index, slot in slots {
+          if parts[index] is not :certain(_) { continue }
+          parts[index] = compared(slot, own.with_rows[index], other.with_rows[index])
+        }
+      }
+
+      reports.push(Report { parts, repairs: @repairs(parts) })
+    }
+  }
+
+  reports
+}
+
+// What one way up says of each slot, before and after the rule on intact rows.
+data Verdict { without_rows: List<Part>, with_rows: List<Part> }
+
+// Goes by just the readings from index `first` up to `end`, and lets each be the chosen one.
+fn Model.verdicts(self, all_slots: [Slot], first: Int, end: Int) -> List<Verdict> {
+  slots = all_slots.map(slot => match slot {
+    :block(pieces) => Slot.block(copy pieces[first..end])
+    :lost(stretch) => Slot.lost(stretch)
+  })
+
+  row_blocks = @row_blocks()
+  var verdicts = List<Verdict>()
+  for chosen in 0..end - first {
+    without_rows = List.filled_by(slots.size, index => @part_at(slots, index, chosen, []))
+    with_rows = List.filled_by(slots.size, index => @part_at(slots, index, chosen, row_blocks))
+    verdicts.push_unique(Verdict { without_rows, with_rows })
+  }
+
+  verdicts
+}
+
+fn compared(slot: Slot, own: Part, rival: Part) -> Part {
+  :block(pieces) = slot else return own
+  var candidates = Set<List<Bool>>()
+  for part in [own, rival] {
+    if part is :certain(found) { candidates.add(found.payload) }
+    if part is :uncertain(found) { candidates.extend(found.candidates) }
+  }
+
+  if own is :certain(_) and rival is :certain(_) and candidates.size == 1 { return own }
+  uncertain_over(pieces, candidates.keys())
+}
+
 data RowBlock { start: Int, end: Int, payload: List<Bool> }
 
 // Reads three payloads from each bit, and keeps them if encoding them gives the same bits back.
@@ -101,6 +164,10 @@ fn Model.part_at(self, slots: [Slot], index: Int, chosen: Int, row_blocks: [RowB
     }
   }
 
+  uncertain_over(pieces, candidates)
+}
+
+fn uncertain_over(pieces: [Piece], candidates: [List<Bool>]) -> Part {
   start = pieces.map(piece => piece.start).min() else panic("there's always a reading")
   end = pieces.map(piece => piece.end).max() else panic("there's always a reading")
   :uncertain(UncertainBlock { span: Span { start, end }, candidates: candidates.sorted() })

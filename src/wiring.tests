@@ -1,7 +1,11 @@
 import random
 import ./block { BlockCode }
-import ./helpers { bits, random_bits, with_all_flipped, with_dropped, with_extra, with_slip }
-import ./model { payload_of }
+import ./helpers {
+  Fault, all_slips, all_words, bits, damaged, edit_distance, random_bits, random_fault,
+  with_all_flipped, with_dropped, with_extra, with_slip,
+}
+import ./model { best_of, payload_of }
+import ./model_report { Model }
 import ./report { Ambiguous, CertainBlock }
 import ./stream { StreamCode }
 
@@ -116,4 +120,85 @@ test "a stream whose halves are opposite ways up is lost, unless one half is lon
   expect code.decode_either_way(received) == EitherWay { report: lost, is_inverted: false }
   expect code.decode_either_way(received[79..])
     == EitherWay { report: code.decode(with_all_flipped(received[79..])), is_inverted: true }
+}
+
+// The slow model says which way up fits better, and what a tie may give.
+fn agrees_with_model(code: StreamCode, received: [Bool]) -> Bool {
+  flipped = with_all_flipped(received)
+  own_cost = best_of(code.block, code.marker.bits, received).cost
+  rival_cost = best_of(code.block, code.marker.bits, flipped).cost
+  var decoded = code.decode_either_way(received)
+  if decoded.is_inverted != (rival_cost < own_cost) { return false }
+  if rival_cost < own_cost { return decoded.report == code.decode(flipped) }
+  if own_cost < rival_cost { return decoded.report == code.decode(received) }
+
+  for edit part in decoded.report.parts {
+    if edit part is :uncertain(found) { found.candidates.sort() }
+  }
+
+  own = Model { code: code.block, marker: code.marker.bits, received }
+  own.allowed_reports_in_tie(Model { ..own, received: flipped }).has(decoded.report)
+}
+
+test "a damaged stream gets the model's answer, either way up" (
+  payload: [Bool; 20],
+  faults: [Fault?; 3],
+) {
+  code = StreamCode.new(BlockCode.new(each(4, 10)), each("0101", "01011001"))
+  received = damaged(code.encode(payload), faults.filter_map(fault => fault))
+  expect agrees_with_model(code, received) and agrees_with_model(code, with_all_flipped(received))
+}
+
+test "so does every very short stream" {
+  set_time_limit(120s)
+  (size, remainder) = each((1, 0), (1, 1), (4, 1))
+  code = StreamCode.new(BlockCode.new(size, remainder), "010")
+  for received in all_words(each(0..=9)) { expect agrees_with_model(code, received) }
+}
+
+fn is_tie(code: StreamCode, received: [Bool]) -> Bool {
+  not code.decode_either_way(received).is_inverted
+    and not code.decode_either_way(with_all_flipped(received)).is_inverted
+}
+
+// This counts the ties that leave a block certain, and fails if a change leaves it with too few.
+test "so do ties between longer readings, which can agree on some blocks" {
+  set_time_limit(120s)
+  (size, remainder, pattern) = each((1, 0, "010"), (1, 0, "0101"), (2, 4, "001"), (4, 0, "010"))
+  code = StreamCode.new(BlockCode.new(size, remainder), pattern)
+  var rng = random.new(size), agreed = 0
+  for round in 0..600 {
+    faults = List.filled_by(1 + round % 3, _ => random_fault(edit rng))
+    payload = List.filled(2 + rng.below(3), random_bits(edit rng, size)).join([])
+    received = damaged(code.encode(payload), faults)
+    if not is_tie(code, received) { continue }
+    expect agrees_with_model(code, received)
+    agreed += Int(code.decode_either_way(received).report.parts.any(part => part is :certain(_)))
+  }
+
+  expect agreed >= 3
+}
+
+// This knows nothing of readings or their costs. It compares what arrived with every stream of that
+// many blocks that could have been sent, on wires that are either way round.
+test "after a slip or two, no certain block differs in any of the nearest streams" {
+  set_time_limit(120s)
+  code = StreamCode.new(BlockCode.new(2, remainder: each(0, 1)), each("010", "0011"))
+  payloads = all_words(each(2, 4))
+  streams = payloads.map(payload => code.encode(payload))
+  once = streams.flat_map(sent => all_slips(sent))
+  for received in Set.of(once + all_slips(streams[2]).flat_map(word => all_slips(word))) {
+    distances = streams.map(
+      sent => min(edit_distance(sent, received), edit_distance(with_all_flipped(sent), received))
+    )
+
+    for index, part in code.decode_either_way(received).report.parts {
+      :certain(found) = part else continue
+      for at, payload in payloads {
+        if distances.min() == distances[at] {
+          expect found.payload == payload[2 * index..2 * index + 2]
+        }
+      }
+    }
+  }
 }
