@@ -29,7 +29,7 @@
 - A report takes its spans and repairs from one of the best readings, and that reading's markers decide whether a block is beside a garbled one. So a slip on each side of a marker can be reported as one garbled marker.
 - A lost stretch runs up to the next block's start, so it takes in the marker before that block.
 - A stream is inverted only if its best readings cost less with every bit flipped. If both ways up cost the same, the best readings of both are lined up together, and a block is certain only if it's certain both ways, with the same payload.
-- In such a tie, each way up is judged by its own markers and its own intact rows. Certain blocks' spans and the repairs are those of the bits as they arrived.
+- In such a tie, certain blocks' spans and the repairs are those of the bits as they arrived, and intact rows count whichever way up they are.
 - The streams of `encode` and `encode_bytes` keep their format, with no CRC, block numbers or scrambling.
 - An empty payload is an empty stream. An empty message of bytes takes one block.
 - A block holds at most 2^31 bits of payload, which keeps its sum of positions within 64 bits.

@@ -103,7 +103,7 @@ pub fn Decoder.report_on(self, stretches: [Stretch]) -> Report {
   claim @salvages_nothing_contradicted(result.parts)
 
   var parts = @parts_of(stretches)
-  @doubt_contradicted(edit parts, stretches)
+  @doubt_contradicted(edit parts, stretches, @received)
   repairs = @repairs(parts)
   Report { parts, repairs }
 }
@@ -193,9 +193,15 @@ fn Decoder.is_framed(self, stretches: [Stretch], index: Size, extent: Span) -> B
 
 // A payload that repeats may read just as well from another bit, and after heavy damage the wrong
 // reading can be the cheapest. So once any part is in doubt, so is each block that an intact row
-// contradicts.
-pub fn Decoder.doubt_contradicted(self, edit parts: List<Part>, stretches: [Stretch]) {
-  proved require @bears_out(parts)
+// contradicts. The parts were read from `source`, which is these bits or the same bits flipped.
+pub fn Decoder.doubt_contradicted(
+  self,
+  edit parts: List<Part>,
+  stretches: [Stretch],
+  source: [Bool],
+) {
+  proved require source.size == @received.size,
+    (Decoder { ..self, received: source }).bears_out(parts)
   claim parts.size == (old parts).size
   claim if (old parts).all(part => part is :certain(_)) {
     parts == old parts
@@ -210,7 +216,7 @@ pub fn Decoder.doubt_contradicted(self, edit parts: List<Part>, stretches: [Stre
     invariant every earlier in 0..index { @follows_rows((old parts)[earlier], parts[earlier]) }
 
     :certain(found) = parts[index] else continue
-    candidates = @candidates_for(found, row_blocks)
+    candidates = @candidates_for(found, source, row_blocks)
     if candidates.size > 1 {
       :in_step(extents) = stretches[index] else panic("a certain block is in step")
       parts[index] = :uncertain(UncertainBlock { span: extents.covered(), candidates })
@@ -219,16 +225,22 @@ pub fn Decoder.doubt_contradicted(self, edit parts: List<Part>, stretches: [Stre
 }
 
 // Returns a block's own payload, and then those of the intact rows' blocks that overlap it.
-fn Decoder.candidates_for(self, found: CertainBlock, row_blocks: [Bool]) -> List<List<Bool>> {
+fn Decoder.candidates_for(
+  self,
+  found: CertainBlock,
+  source: [Bool],
+  row_blocks: [Bool],
+) -> List<List<Bool>> {
   proved require are_block_starts(@code, @marker.bits, @received, row_blocks)
-  proved require @reads_as(found.span, found.payload)
+  proved require source.size == @received.size
+  proved require (Decoder { ..self, received: source }).reads_as(found.span, found.payload)
   claim @are_candidates_for(found, result)
   claim (result.size > 1) == @is_contradicted(found)
 
   var candidates: List<List<Bool>> = [found.payload]
 
   // A line that repeats has one block at many starts, and comparing is far faster than decoding.
-  var seen: List<[Bool]> = [@received[found.span.start..found.span.end]]
+  var seen: List<[Bool]> = [source[found.span.start..found.span.end]]
   for start in max(found.span.start - @code.size() + 1, 0)..found.span.end {
     // No row block has been missed so far, since any that was skipped had its payload listed.
     invariant every earlier in 0..start {

@@ -39,18 +39,15 @@ pub fn Model.allowed_reports_in_tie(self, rival: Model) -> List<Report> {
   readings = own_readings + best_readings(@code, @marker, rival.received)
   slots = line_up(readings, @received.size)
   rival_verdicts = rival.verdicts(slots, own_readings.size, readings.size)
+  row_blocks = @row_blocks() + rival.row_blocks()
 
   var reports = List<Report>()
   for own in @verdicts(slots, 0, own_readings.size) {
     for other in rival_verdicts {
-      var parts = List.filled_by(
-        slots.size,
-        index => compared(slots[index], own.without_rows[index], other.without_rows[index]),
-      )
+      var parts = List.filled_by(slots.size, at => compared(slots[at], own[at], other[at], []))
       if parts.any(part => part is not :certain(_)) {
-        for index, slot in slots {
-          if parts[index] is not :certain(_) { continue }
-          parts[index] = compared(slot, own.with_rows[index], other.with_rows[index])
+        for at, slot in slots {
+          if parts[at] is :certain(_) { parts[at] = compared(slot, own[at], other[at], row_blocks) }
         }
       }
 
@@ -61,28 +58,22 @@ pub fn Model.allowed_reports_in_tie(self, rival: Model) -> List<Report> {
   reports
 }
 
-// What one way up says of each slot, before and after the rule on intact rows.
-data Verdict { without_rows: List<Part>, with_rows: List<Part> }
-
-// Goes by just the readings from index `first` up to `end`, and lets each be the chosen one.
-fn Model.verdicts(self, all_slots: [Slot], first: Int, end: Int) -> List<Verdict> {
+// What the readings from index `first` up to `end` say of the slots, with each as the chosen one.
+fn Model.verdicts(self, all_slots: [Slot], first: Int, end: Int) -> Set<List<Part>> {
   slots = all_slots.map(slot => match slot {
     :block(pieces) => Slot.block(copy pieces[first..end])
     :lost(stretch) => Slot.lost(stretch)
   })
 
-  row_blocks = @row_blocks()
-  var verdicts = List<Verdict>()
+  var verdicts = Set<List<Part>>()
   for chosen in 0..end - first {
-    without_rows = List.filled_by(slots.size, index => @part_at(slots, index, chosen, []))
-    with_rows = List.filled_by(slots.size, index => @part_at(slots, index, chosen, row_blocks))
-    verdicts.push_unique(Verdict { without_rows, with_rows })
+    verdicts.add(List.filled_by(slots.size, index => @part_at(slots, index, chosen, [])))
   }
 
   verdicts
 }
 
-fn compared(slot: Slot, own: Part, rival: Part) -> Part {
+fn compared(slot: Slot, own: Part, rival: Part, row_blocks: [RowBlock]) -> Part {
   :block(pieces) = slot else return own
   var candidates = Set<List<Bool>>()
   for part in [own, rival] {
@@ -90,7 +81,16 @@ fn compared(slot: Slot, own: Part, rival: Part) -> Part {
     if part is :uncertain(found) { candidates.extend(found.candidates) }
   }
 
-  if own is :certain(_) and rival is :certain(_) and candidates.size == 1 { return own }
+  if own is :certain(found) and rival is :certain(_) and candidates.size == 1 {
+    for other in row_blocks {
+      if max(found.span.start, other.start) < min(found.span.end, other.end) {
+        candidates.add(other.payload)
+      }
+    }
+
+    if candidates.size == 1 { return own }
+  }
+
   uncertain_over(pieces, candidates.keys())
 }
 

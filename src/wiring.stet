@@ -49,16 +49,16 @@ fn BothWays.report_on_tie(self, own: [Stretch], rivals: [Stretch]) -> Report {
     index => own_stretches[index].covered().joined(rival_stretches[index].covered()),
   )
 
-  own_parts = @upright.parts_of(own_stretches)
-  rival_parts = @flipped.parts_of(rival_stretches)
+  agreed =
+    agreed_parts(@upright.parts_of(own_stretches), @flipped.parts_of(rival_stretches), covered)
 
-  // Intact rows only count once something is in doubt, which may be by a disagreement alone.
-  var own_agreed = agreed_parts(own_parts, rival_parts, covered)
-  var rival_agreed = agreed_parts(rival_parts, own_parts, covered)
-  @upright.doubt_contradicted(edit own_agreed, own_stretches)
-  @flipped.doubt_contradicted(edit rival_agreed, rival_stretches)
+  // Intact rows only count once something is in doubt, which may be by a disagreement alone. Each
+  // way up starts from the same parts, so that a block gets candidates from the rows of both.
+  var after_own_rows = copy agreed, after_rival_rows = agreed
+  @upright.doubt_contradicted(edit after_own_rows, own_stretches, @upright.received)
+  @flipped.doubt_contradicted(edit after_rival_rows, own_stretches, @upright.received)
 
-  parts = agreed_parts(own_agreed, rival_agreed, covered)
+  parts = agreed_parts(after_own_rows, after_rival_rows, covered)
   repairs = @upright.repairs(parts)
   Report { parts, repairs }
 }

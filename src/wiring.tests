@@ -179,6 +179,20 @@ test "so do ties between longer readings, which can agree on some blocks" {
   expect agreed >= 3
 }
 
+// In the first of these, neither way up has a doubt of its own.
+test "in a tie, an intact row of either way up puts a block in doubt" {
+  set_time_limit(120s)
+  (size, remainder, pattern, line) = each(
+    (2, 4, "001", "1001101001100110011001101101"),
+    (4, 0, "010", "101011101010101010101010101000001101"),
+    (4, 0, "010", "101010101010101010101010101010101011011101000"),
+  )
+  code = StreamCode.new(BlockCode.new(size, remainder), pattern)
+  expect is_tie(code, bits(line))
+  expect agrees_with_model(code, bits(line))
+  expect agrees_with_model(code, with_all_flipped(bits(line)))
+}
+
 // This knows nothing of readings or their costs. It compares what arrived with every stream of that
 // many blocks that could have been sent, on wires that are either way round.
 test "after a slip or two, no certain block differs in any of the nearest streams" {
