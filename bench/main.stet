@@ -14,6 +14,13 @@ fn time_decoding(code: StreamCode, label: Str, received: [Bool]) {
   start = Clock.monotonic()
   report = code.decode(received)
   print_rate("decoding {label} ({report.repairs.size} repairs)", received.size, start)
+
+  _ = code.decode(received.map(bit => not bit))
+  print_rate("  that, and again with the bits flipped", received.size, start)
+
+  restart = Clock.monotonic()
+  either = code.decode_either_way(received)
+  print_rate("  either way up ({either.report.repairs.size} repairs)", received.size, restart)
 }
 
 fn with_slips(code: StreamCode, sent: [Bool]) -> List<Bool> {
