@@ -2,6 +2,7 @@
 // here for its proofs, and users can't import it.
 import ./src/bit_list
 import ./src/block { BlockCode }
+import ./src/layout
 import ./src/packet { PacketCode }
 import ./src/slip { Slip }
 import ./src/stream { StreamCode }
@@ -67,6 +68,72 @@ pub fn message_survives_unharmed(code: StreamCode, message: [u8]) -> Bool {
 
   decoded = code.decode(code.encode_bytes(message))
   code.bytes_of(decoded) == message and decoded.repairs.is_empty()
+}
+
+// This takes the default remainder, with any marker and any size of payload but one bit.
+pub fn stream_survives_swapped_wires(
+  payload_size: Size,
+  marker: Str,
+  payload: [Bool],
+  is_swapped: Bool,
+) -> Bool {
+  require 2 <= payload_size <= 1 << 31, payload.size % payload_size == 0
+  claim succeeds and result
+
+  block_code = BlockCode.new(payload_size)
+  code = StreamCode.new(block_code, marker) catch _ { return true }
+  sent = code.encode(payload)
+  prove layout.flipped(layout.flipped(sent)) == sent
+  decoded = code.decode_either_way(over_wires(sent, is_swapped))
+  decoded.report.payload() == payload
+    and decoded.report.repairs.is_empty()
+    and decoded.is_inverted == (is_swapped and not sent.is_empty())
+}
+
+pub fn message_survives_swapped_wires(
+  payload_size: Size,
+  marker: Str,
+  message: [u8],
+  is_swapped: Bool,
+) -> Bool {
+  require 2 <= payload_size <= 1 << 31
+  claim succeeds and result
+
+  block_code = BlockCode.new(payload_size)
+  code = StreamCode.new(block_code, marker) catch _ { return true }
+  sent = code.encode_bytes(message)
+  prove layout.flipped(layout.flipped(sent)) == sent
+  decoded = code.decode_either_way(over_wires(sent, is_swapped))
+  code.bytes_of(decoded.report) == message
+    and decoded.report.repairs.is_empty()
+    and decoded.is_inverted == is_swapped
+}
+
+// Even a code that can't tell which way up a stream is never gives another payload for it.
+pub fn swapped_wires_give_no_wrong_payload(
+  code: StreamCode,
+  payload: [Bool],
+  is_swapped: Bool,
+) -> Bool {
+  require payload.size % code.block.payload_size == 0
+  claim succeeds and result
+
+  sent = code.encode(payload)
+  prove layout.flipped(layout.flipped(sent)) == sent
+  decoded = code.decode_either_way(over_wires(sent, is_swapped))
+  found = decoded.report.payload() catch _ { return true }
+  found == payload
+}
+
+pub fn inverted_stream_gets_plain_report(code: StreamCode, received: [Bool]) -> Bool {
+  claim result
+
+  decoded = code.decode_either_way(received)
+  not decoded.is_inverted or decoded.report == code.decode(over_wires(received, true))
+}
+
+fn over_wires(sent: [Bool], is_swapped: Bool) -> List<Bool> {
+  if is_swapped { sent.map(bit => not bit) } else { copy sent }
 }
 
 // Whatever arrives, a certain block's bits are what the encoder writes for its payload, or else

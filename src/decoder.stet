@@ -324,6 +324,15 @@ fn in_stream(found: Slip, extent: Span) -> Slip { Slip { ..found, at: extent.sta
 
 // The claims above are written in these terms.
 
+// Whether a report keeps the promises that `decode` makes for any received bits.
+pub spec fn Decoder.supports(self, decoded: Report) -> Bool {
+  @bears_out(decoded.parts)
+    and doubts_beside_losses(decoded.parts)
+    and @lists_every_repair(decoded.parts, decoded.repairs)
+    and @invents_no_repair(decoded.parts, decoded.repairs)
+    and @salvages_nothing_contradicted(decoded.parts)
+}
+
 // Whether this repair, if there is one, turns the bits of a span into the block for this payload.
 spec fn Decoder.mends(self, extent: Span, repair: Slip?, payload: [Bool]) -> Bool {
   if extent.end > @received.size { return false }

@@ -2,6 +2,7 @@
 // and none of this is ever run.
 
 import ./block { BlockCode }
+import ./checksum { position_sum }
 
 // Whether these bits are some number of intact blocks, with a marker between each and the next.
 pub spec fn is_stream(code: BlockCode, marker: [Bool], bits: [Bool]) -> Bool {
@@ -36,6 +37,27 @@ pub spec fn is_row_block(code: BlockCode, marker: [Bool], bits: [Bool], start: I
   is_row(code, marker, bits, start)
     or is_row(code, marker, bits, start - period)
     or is_row(code, marker, bits, start - 2 * period)
+}
+
+pub spec fn flipped(bits: [Bool]) -> [Bool] { bits.map(bit => not bit) }
+
+// Only a lone block can be undamaged both ways up, and only with a few remainders.
+pub proof fn stream_has_one_way_up(code: BlockCode, marker: [Bool], bits: [Bool]) {
+  require marker.size > 0
+  claim if bits.size > 0
+      and is_stream(code, marker, bits)
+      and is_stream(code, marker, flipped(bits)) {
+    code.is_block(bits) and (4 * code.checksum.remainder) % (code.size() + 1) == 0
+  }
+
+  flipped_has_the_other_positions(bits)
+}
+
+proof fn flipped_has_the_other_positions(bits: [Bool]) {
+  decreases bits.size
+  claim 2 * (position_sum(bits) + position_sum(flipped(bits))) == bits.size * (bits.size + 1)
+
+  if bits.size > 0 { flipped_has_the_other_positions(bits[..bits.size - 1]) }
 }
 
 pub proof fn stream_ends_with_block(code: BlockCode, marker: [Bool], bits: [Bool]) {

@@ -71,6 +71,29 @@ pub fn StreamCode.decode(self, received: [Bool]) -> Report {
 // Decodes a whole stream that may have had every bit flipped. The report is what `decode` gives for
 // the way up that fits better. If both fit equally well, it's certain only of what they agree on.
 pub fn StreamCode.decode_either_way(self, received: [Bool]) -> EitherWay {
+  spec other_way = layout.flipped(received)
+  spec is_settled =
+    @shows_way_up(received.size) or result.report.parts.all(part => part is :certain(_))
+
+  claim if @is_undamaged(received) {
+    not result.is_inverted and if is_settled { result.report.is_clean(@payload_of(received)) }
+  }
+
+  claim if @is_undamaged(other_way) and is_settled {
+    result.report.is_clean(@payload_of(other_way))
+  }
+
+  claim if @is_undamaged(other_way) and @shows_way_up(received.size) {
+    result.is_inverted == not received.is_empty()
+  }
+
+  claim if result.is_inverted {
+    (Decoder { code: @block, marker: @marker, received: other_way }).supports(result.report)
+  } else {
+    (Decoder { code: @block, marker: @marker, received }).supports(result.report)
+  }
+
+  proof layout.stream_has_one_way_up(@block, @marker.bits, received)
   opposite = received.map(bit => not bit)
   upright = Decoder { code: @block, marker: @marker, received }
   flipped = Decoder { code: @block, marker: @marker, received: opposite }
@@ -109,6 +132,11 @@ pub fn StreamCode.bytes_of(self, decoded: Report) -> List<u8> fails Ambiguous | 
 
 spec fn StreamCode.is_undamaged(self, bits: [Bool]) -> Bool {
   is_stream(@block, @marker.bits, bits)
+}
+
+// This is enough for an undamaged stream of this many bits to be told from an inverted one.
+spec fn StreamCode.shows_way_up(self, size: Int) -> Bool {
+  size != @block.size() or (4 * @block.checksum.remainder) % (@block.size() + 1) != 0
 }
 
 spec fn StreamCode.payload_of(self, bits: [Bool]) -> [Bool] {

@@ -11,6 +11,7 @@ pub data EitherWay { report: Report, is_inverted: Bool }
 
 // One decoder has the bits as they arrived, and the other has them all flipped.
 pub data BothWays { upright: Decoder, flipped: Decoder }
+  where upright.code == flipped.code and upright.received.size == flipped.received.size
 
 pub fn BothWays.decode(self) -> EitherWay {
   // Only an undamaged stream costs nothing, so no search is needed to know that it fits best.
@@ -42,6 +43,8 @@ fn BothWays.search(self) -> EitherWay {
 
 // Neither way up may be given as the answer, so this keeps only what they agree on.
 fn BothWays.report_on_tie(self, own: [Stretch], rivals: [Stretch]) -> Report {
+  claim @upright.supports(result) and @flipped.salvages_nothing_contradicted(result.parts)
+
   own_stretches = boundaries.lined_up_with(own, rivals, @size())
   rival_stretches = boundaries.lined_up_with(rivals, own, @size())
   covered = List.filled_by(
@@ -49,22 +52,48 @@ fn BothWays.report_on_tie(self, own: [Stretch], rivals: [Stretch]) -> Report {
     index => own_stretches[index].covered().joined(rival_stretches[index].covered()),
   )
 
-  agreed =
-    agreed_parts(@upright.parts_of(own_stretches), @flipped.parts_of(rival_stretches), covered)
+  own_parts = @upright.parts_of(own_stretches)
+  prove @upright.bears_out(own_parts)
+  agreed = agreed_parts(own_parts, @flipped.parts_of(rival_stretches), covered)
+  prove @upright.bears_out(agreed) and decoder.doubts_beside_losses(agreed)
 
-  // Intact rows only count once something is in doubt, which may be by a disagreement alone. Each
-  // way up starts from the same parts, so that a block gets candidates from the rows of both.
-  var after_own_rows = copy agreed, after_rival_rows = agreed
-  @upright.doubt_contradicted(edit after_own_rows, own_stretches, @upright.received)
-  @flipped.doubt_contradicted(edit after_rival_rows, own_stretches, @upright.received)
-
-  parts = agreed_parts(after_own_rows, after_rival_rows, covered)
+  // Intact rows only count once something is in doubt, which may be by a disagreement alone.
+  parts = @checked_against_rows(agreed, own_stretches, covered)
   repairs = @upright.repairs(parts)
   Report { parts, repairs }
 }
 
+// Each way up starts from the same parts, so that a block gets candidates from the rows of both.
+fn BothWays.checked_against_rows(
+  self,
+  parts: [Part],
+  stretches: [Stretch],
+  covered: [Span],
+) -> List<Part> {
+  proved require @upright.bears_out(parts)
+  claim result.size == parts.size
+  claim every index, part in result { part == parts[index] or part is :uncertain(_) }
+  claim @upright.salvages_nothing_contradicted(result)
+  claim @flipped.salvages_nothing_contradicted(result)
+
+  var after_own_rows = copy parts, after_rival_rows = copy parts
+  @upright.doubt_contradicted(edit after_own_rows, stretches, @upright.received)
+  @flipped.doubt_contradicted(edit after_rival_rows, stretches, @upright.received)
+  agreed_parts(after_own_rows, after_rival_rows, covered)
+}
+
 // `covered` has the span that each part takes if it's uncertain.
 fn agreed_parts(parts: [Part], rivals: [Part], covered: [Span]) -> List<Part> {
+  require rivals.size == parts.size, covered.size >= parts.size
+  claim result.size == parts.size
+  claim every index, part in result {
+    if parts[index] is :lost(_) or agree(parts[index], rivals[index]) {
+      part == parts[index]
+    } else {
+      part is :uncertain(_)
+    }
+  }
+
   List.filled_by(parts.size, index => agreed_part(parts[index], rivals[index], covered[index]))
 }
 
@@ -86,4 +115,9 @@ fn payloads_of(part: Part) -> List<List<Bool>> {
     :uncertain(found) => found.candidates
     :lost(_) => []
   }
+}
+
+// Whether both are certain of one payload. It's for use in claims.
+spec fn agree(own: Part, rival: Part) -> Bool {
+  own is :certain(found) and rival is :certain(other) and found.payload == other.payload
 }
