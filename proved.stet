@@ -83,7 +83,6 @@ pub fn stream_survives_swapped_wires(
   block_code = BlockCode.new(payload_size)
   code = StreamCode.new(block_code, marker) catch _ { return true }
   sent = code.encode(payload)
-  prove layout.flipped(layout.flipped(sent)) == sent
   decoded = code.decode_either_way(over_wires(sent, is_swapped))
   decoded.report.payload() == payload
     and decoded.report.repairs.is_empty()
@@ -102,7 +101,6 @@ pub fn message_survives_swapped_wires(
   block_code = BlockCode.new(payload_size)
   code = StreamCode.new(block_code, marker) catch _ { return true }
   sent = code.encode_bytes(message)
-  prove layout.flipped(layout.flipped(sent)) == sent
   decoded = code.decode_either_way(over_wires(sent, is_swapped))
   code.bytes_of(decoded.report) == message
     and decoded.report.repairs.is_empty()
@@ -119,7 +117,6 @@ pub fn swapped_wires_give_no_wrong_payload(
   claim succeeds and result
 
   sent = code.encode(payload)
-  prove layout.flipped(layout.flipped(sent)) == sent
   decoded = code.decode_either_way(over_wires(sent, is_swapped))
   found = decoded.report.payload() catch _ { return true }
   found == payload

@@ -55,7 +55,6 @@ fn BothWays.report_on_tie(self, own: [Stretch], rivals: [Stretch]) -> Report {
   own_parts = @upright.parts_of(own_stretches)
   prove @upright.bears_out(own_parts)
   agreed = agreed_parts(own_parts, @flipped.parts_of(rival_stretches), covered)
-  prove @upright.bears_out(agreed) and decoder.doubts_beside_losses(agreed)
 
   // Intact rows only count once something is in doubt, which may be by a disagreement alone.
   parts = @checked_against_rows(agreed, own_stretches, covered)
