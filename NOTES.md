@@ -1,7 +1,7 @@
 # Notes
 
 ## Open questions
-- What should `decode_either_way` give for bits that fit equally well both ways up? The ticket only says that they aren't inverted. Rule 4 forbids picking a way, so the blocks that the two ways disagree about are in doubt. That's common for a stream of one block with a slip. With a few codes, it even happens to an undamaged stream of one block, where rules 3 and 4 can't both hold, and rule 4 wins. README.md lists those codes.
+- What should `decode_either_way` give for bits that fit equally well both ways up? The ticket only says that they aren't inverted. Rule 4 forbids picking a way, so the blocks that the two ways disagree about are in doubt. That happens to about one in five streams of one 64-bit block with a slip. With a few codes, it even happens to an undamaged stream of one block, where rules 3 and 4 can't both hold, and rule 4 wins. README.md says which codes those are.
 
 ## Rules that must always hold
 1. If I know where a block starts and ends, and it lost or gained at most one bit, I get its exact payload.
