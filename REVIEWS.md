@@ -27,3 +27,23 @@ These gaps are as README.md describes them, and NOTES.md already accepts their c
 - **A repeating payload can come back as another.** With 8-bit payloads and 200 "5"s, `s[..212] + s[302..3782] + s[3872..]` gives 174 "6"s among 17 "5"s, with no repairs.
 - **Weak markers are accepted.** With 001, a million bits of noise gave 2,018 certain blocks. With 00000001 and a remainder of 0, a line stuck at 0 gave nothing but certain blocks.
 - **Five false packets cost a message of 8 pieces,** if they come first. Four don't.
+
+## 2027-01-08, at 612ba82
+A second look at the same code, with the same conventions, from a project that imports the package. It found one more bug of speed, and no wrong answer or panic.
+
+### What I tried
+- **Large packets and other markers.** 85,000 packets with several slips or flipped marker bits, with pieces of up to 4,096 bytes, payloads of up to 16,384 bits, and ten markers. They were delivered at least as often as their blocks were recovered as a stream, except in item 3 below.
+- **Crowded captures.** 5,000 messages among as many false packets as README.md allows, 65,536 messages in one capture, one message 65,536 times, packets sent as another message's bytes, and one message spliced into another at every bit. All were delivered. One false packet cost a megabyte's message 2.4 s at most.
+- **Limits.** Messages of no bytes to 255 pieces, from their last packets in reverse, and the least and greatest Int as arguments.
+- **Lines that repeat.** Every pattern of up to 8 bits, with 48 codes, through all three decoders. None was slow.
+- **Streams.** A dropout in each repeated byte, and in 80,000 streams of records with a counter, and 120,000 streams filled up to whole bytes. README.md's examples and the demo run as described.
+
+### Bug: with large blocks, plain text that repeats takes over a minute to receive
+- **Input:** `PacketCode.new(StreamCode.new(BlockCode.new(32896)), 4096)`, in which a packet is exactly one block. The message is "ja" 500,000 times. Decode `encode(message, 7).flatten()`, with no damage. Unlike the last review's message, this one doesn't hold the sync word, and it gets slower with larger blocks, not smaller ones.
+- **Right answer:** the message, in about the time that any other of its size takes. With "ha", or with random bytes, that's under 0.3 s. README.md gives three to five times a stream's time as the slowest that was measured, and these bits take under 0.8 s as a stream.
+- **What it did:** it delivered the right bytes after 76 s, and after 92 s in a second run, both on a busy machine. With 4,096 bits of payload in a block it took 9 to 13 s, and with 1,024 it took 2.2 s, against 0.1 s for "ha". With 64 bits there's no difference.
+
+### For the owner to decide
+1. **One flipped bit can put a whole repeating stream in doubt, even with 64-bit payloads.** Should an intact row count against a block that's in an intact row itself, far from any damage? Send "ka" 800 times, and flip bit 2. Of the 201 blocks, 200 are uncertain, where "25" loses just one. 19 of the 9,025 pairs of printable characters lose over a fifth of their blocks that way. So does "5" repeated, with 8 or 32 bits of payload. Rule 7 in NOTES.md asks for this, and README.md warns that it "can cost blocks", but not that it can be nearly all of them.
+2. **An undamaged stream usually can't be read after it's stored as bytes.** Should README.md say to keep the count of bits? `bits_to_bytes` needs whole bytes, so a caller has to add bits. With 64-bit payloads, add three 0s to the 229 bits for "Meet me at nine.", and `bytes_of` fails as ambiguous. Three in four random messages fail so. None gave wrong bytes.
+3. **The last review's item 2 also happens to random bytes, in large blocks.** With 16,384-bit payloads and 4,096-byte pieces, one flipped bit in a marker between blocks lost 3 of 500 packets. A stream repaired all 500.
