@@ -23,6 +23,10 @@ pub fn with_extra(word: [Bool], at: Int, bit: Bool) -> List<Bool> {
   word[..at] + [bit] + word[at..]
 }
 
+pub fn with_flipped(word: [Bool], at: Int) -> List<Bool> {
+  word[..at] + [not word[at]] + word[at + 1..]
+}
+
 pub fn with_all_flipped(word: [Bool]) -> List<Bool> { word.map(bit => not bit) }
 
 // Drops the bit at this index, or adds a random one before or after it.

@@ -2,7 +2,7 @@
 import codec
 import ./bit_list
 import ./block { BlockCode }
-import ./helpers { with_dropped }
+import ./helpers { with_all_flipped, with_dropped, with_flipped }
 import ./report { Ambiguous, Part }
 import ./span { Span }
 import ./stream { StreamCode }
@@ -132,4 +132,43 @@ test "slips that break up every row leave a wrong reading certain" {
   for at in 120..3850 by 120 { received.remove(at) }
   parts = code.decode(received).parts
   expect parts[0] is :lost(_) and parts.any(part => describe(part).ends_with(" certain 5a74eaa5"))
+}
+
+test "a capture that reads both ways up has both payloads as candidates" {
+  code = code_for(64)
+  sent = code.encode_bytes("25".repeat(200))
+  received = sent[33..sent.size - 82]
+  decoded = code.decode_either_way(received)
+  parts = decoded.report.parts
+  expect sent.size == 4021 and decoded.is_inverted and decoded.report.repairs.is_empty()
+  expect parts.size == 51 and parts[1..50].all(part => part is :uncertain(_))
+  expect describe(parts[0]) == "0..10 lost" and describe(parts[50]) == "3881..3906 lost"
+  for part in parts[2..49] {
+    expect describe(part).ends_with(" [3235323532353235 c5979559e37159f1]")
+  }
+
+  turned = code.decode_either_way(with_all_flipped(received))
+  expect not turned.is_inverted and turned.report == decoded.report
+
+  plain = code.decode(received).parts
+  expect plain.count(part => describe(part).ends_with(" certain 3235323532353235")) == 47
+}
+
+test "a stream with nothing else in doubt is recovered, though it reads both ways up" {
+  code = code_for(64)
+  message = "25".repeat(200)
+  decoded = code.decode_either_way(with_all_flipped(with_dropped(code.encode_bytes(message), 100)))
+  expect decoded.is_inverted and code.bytes_of(decoded.report) == message.bytes
+  expect "{decoded.report.repairs}" == "[dropped 0 before bit 100, in a block]"
+}
+
+test "one flipped bit puts all of it in doubt, unless it's only read one way up" {
+  code = code_for(64)
+  received = with_flipped(code.encode_bytes("25".repeat(200)), 2)
+  decoded = code.decode_either_way(received)
+  expect not decoded.is_inverted and decoded.report.parts[..50].all(part => part is :uncertain(_))
+  expect decoded.report.parts[50..].map(describe) == ["3950..4021 certain 8000000000000000"]
+
+  plain = code.decode(received).parts
+  expect plain[0] is :uncertain(_) and plain[1..].all(part => part is :certain(_))
 }
