@@ -14,11 +14,17 @@ pub data Model { code: BlockCode, marker: [Bool], received: [Bool] }
 
 // The rules don't say which best reading a report takes its spans and repairs from, so this returns
 // a report for each. Their candidates are sorted.
-pub fn Model.allowed_reports(self) -> List<Report> {
+pub fn Model.allowed_reports(self) -> List<Report> { @allowed_reports_given(@row_blocks()) }
+
+// The reports that are allowed if these bits fit better than `rival`, which has them flipped.
+pub fn Model.allowed_reports_in_win(self, rival: Model) -> List<Report> {
+  @allowed_reports_given(@row_blocks() + rival.row_blocks())
+}
+
+fn Model.allowed_reports_given(self, row_blocks: [RowBlock]) -> List<Report> {
   if @received.is_empty() { return [Report { parts: [], repairs: [] }] }
   readings = best_readings(@code, @marker, @received)
   slots = line_up(readings, @received.size)
-  row_blocks = @row_blocks()
   List.filled_by(readings.size, chosen => {
     var parts = List.filled_by(slots.size, index => @part_at(slots, index, chosen, []))
     if parts.any(part => part is not :certain(_)) {
@@ -95,6 +101,8 @@ fn compared(slot: Slot, own: Part, rival: Part, row_blocks: [RowBlock]) -> Part 
 }
 
 data RowBlock { start: Int, end: Int, payload: List<Bool> }
+
+pub fn Model.has_row(self) -> Bool { not @row_blocks().is_empty() }
 
 // Reads three payloads from each bit, and keeps them if encoding them gives the same bits back.
 fn Model.row_blocks(self) -> List<RowBlock> {

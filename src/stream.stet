@@ -93,6 +93,12 @@ pub fn StreamCode.decode_either_way(self, received: [Bool]) -> EitherWay {
     (Decoder { code: @block, marker: @marker, received }).supports(result.report)
   }
 
+  // Whichever way up is chosen may be wrong, so the rows of both have a say in what's salvaged.
+  claim (Decoder { code: @block, marker: @marker, received })
+    .salvages_nothing_contradicted(result.report.parts)
+  claim (Decoder { code: @block, marker: @marker, received: other_way })
+    .salvages_nothing_contradicted(result.report.parts)
+
   proof layout.stream_has_one_way_up(@block, @marker.bits, received)
   opposite = received.map(bit => not bit)
   upright = Decoder { code: @block, marker: @marker, received }

@@ -122,22 +122,37 @@ test "a stream whose halves are opposite ways up is lost, unless one half is lon
     == EitherWay { report: code.decode(with_all_flipped(received[79..])), is_inverted: true }
 }
 
-// The slow model says which way up fits better, and what a tie may give.
+// The slow model says which way up fits better, and what the report may be.
 fn agrees_with_model(code: StreamCode, received: [Bool]) -> Bool {
   flipped = with_all_flipped(received)
   own_cost = best_of(code.block, code.marker.bits, received).cost
   rival_cost = best_of(code.block, code.marker.bits, flipped).cost
   var decoded = code.decode_either_way(received)
   if decoded.is_inverted != (rival_cost < own_cost) { return false }
-  if rival_cost < own_cost { return decoded.report == code.decode(flipped) }
-  if own_cost < rival_cost { return decoded.report == code.decode(received) }
+
+  plain = code.decode(if decoded.is_inverted { flipped } else { received })
+  if own_cost != rival_cost and not only_adds_doubt(decoded.report, plain) { return false }
 
   for edit part in decoded.report.parts {
     if edit part is :uncertain(found) { found.candidates.sort() }
   }
 
   own = Model { code: code.block, marker: code.marker.bits, received }
-  own.allowed_reports_in_tie(Model { ..own, received: flipped }).has(decoded.report)
+  rival = Model { ..own, received: flipped }
+  if rival_cost < own_cost { return rival.allowed_reports_in_win(own).has(decoded.report) }
+  if own_cost < rival_cost { return own.allowed_reports_in_win(rival).has(decoded.report) }
+  own.allowed_reports_in_tie(rival).has(decoded.report)
+}
+
+// The model allows any best reading's spans and repairs, but these have to be plain decoding's.
+fn only_adds_doubt(decoded: Report, plain: Report) -> Bool {
+  if decoded.parts.size != plain.parts.size { return false }
+  for index, part in decoded.parts {
+    before = plain.parts[index]
+    if part != before and payloads_of(part).size <= payloads_of(before).size { return false }
+  }
+
+  decoded.repairs.all(repair => plain.repairs.has(repair))
 }
 
 test "a damaged stream gets the model's answer, either way up" (
@@ -191,6 +206,26 @@ test "in a tie, an intact row of either way up puts a block in doubt" {
   expect is_tie(code, bits(line))
   expect agrees_with_model(code, bits(line))
   expect agrees_with_model(code, with_all_flipped(bits(line)))
+}
+
+// This counts the reports that rows of the losing way change, and fails if there are too few.
+test "outside a tie, so does a row of the way up that lost" {
+  set_time_limit(120s)
+  (size, remainder, pattern) = each((2, 4, "001"), (3, 1, "0101"), (4, 0, "010"))
+  code = StreamCode.new(BlockCode.new(size, remainder), pattern)
+  var rng = random.new(size), changed = 0
+  for round in 0..400 {
+    payload = random_bits(edit rng, size).repeat(5) + random_bits(edit rng, size)
+    faults = List.filled_by(1 + round % 2, _ => random_fault(edit rng))
+    received = damaged(code.encode(payload), faults)
+    flipped = with_all_flipped(received)
+    rival = Model { code: code.block, marker: code.marker.bits, received: flipped }
+    if not rival.has_row() or not code.decode_either_way(flipped).is_inverted { continue }
+    expect agrees_with_model(code, received) and agrees_with_model(code, flipped)
+    changed += Int(code.decode_either_way(received).report != code.decode(received))
+  }
+
+  expect changed >= 3
 }
 
 // This knows nothing of readings or their costs. It compares what arrived with every stream of that
