@@ -10,7 +10,7 @@
 4. When two readings of a stream fit equally well and disagree about a block, I'm never given one of them as the answer.
 5. I'm told of every repair to the blocks that I'm given, and to the markers between them.
 6. Damage in one place doesn't cost me the rest of the stream, so long as its markers can be told from its blocks.
-7. When I salvage a report that's partly in doubt, no certain block overlaps a block of an intact row that says something else. README.md says what an intact row is.
+7. When I salvage a report that's partly in doubt, no certain block overlaps a block of an intact row that says something else. When I decode either way up, that goes for rows of both ways up. README.md says what an intact row is.
 8. Intact rows cost me only the blocks that they contradict, and none if nothing else in the report is in doubt.
 9. A delivered message is exactly one that was sent with that number, short of a chance match in the checks.
 10. If as many of a message's different packets as it has pieces arrive with one slip at most in each, I get it, whatever else is in the capture, short of too many *false* packets. Those pass their own check and carry the message's number, length and check, but aren't its packets. The receiver tries 1,024 choices of packets, which always gets past one false packet, and past more if the message is short. Beyond that, the message may be reported as corrupt.
@@ -29,7 +29,7 @@
 - A report takes its spans and repairs from one of the best readings, and that reading's markers decide whether a block is beside a garbled one. So a slip on each side of a marker can be reported as one garbled marker.
 - A lost stretch runs up to the next block's start, so it takes in the marker before that block.
 - A stream is inverted only if its best readings cost less with every bit flipped. If both ways up cost the same, the best readings of both are lined up together, and a block is certain only if it's certain both ways, with the same payload.
-- In such a tie, certain blocks' spans and the repairs are those of the bits as they arrived, and intact rows count whichever way up they are.
+- In such a tie, certain blocks' spans and the repairs are those of the bits as they arrived.
 - The streams of `encode` and `encode_bytes` keep their format, with no CRC, block numbers or scrambling.
 - An empty payload is an empty stream. An empty message of bytes takes one block.
 - A block holds at most 2^31 bits of payload, which keeps its sum of positions within 64 bits.

@@ -126,7 +126,37 @@ pub fn inverted_stream_gets_plain_report(code: StreamCode, received: [Bool]) -> 
   claim result
 
   decoded = code.decode_either_way(received)
-  not decoded.is_inverted or decoded.report == code.decode(over_wires(received, true))
+  plain = code.decode(over_wires(received, true))
+  not decoded.is_inverted
+    or decoded.report == plain
+    or plain.parts.any(part => part is not :certain(_))
+}
+
+// If the plain report is partly in doubt, a row in the bits as they arrived may cost more blocks,
+// but nothing else can.
+pub fn inverted_stream_keeps_plain_parts(
+  code: StreamCode,
+  received: [Bool],
+  index: Size,
+) -> ProofOnly<Bool> {
+  claim result
+
+  decoded = code.decode_either_way(received)
+  if not decoded.is_inverted { return proof_only(true) }
+
+  plain = code.decode(over_wires(received, true))
+  if decoded.report.parts.size != plain.parts.size { return proof_only(false) }
+
+  before = plain.parts.get(index) else return proof_only(true)
+  after = decoded.report.parts[index]
+  if after == before { return proof_only(true) }
+  if after is not :uncertain(_) { return proof_only(false) }
+  :certain(found) = before else return proof_only(before is :uncertain(_))
+  prove plain.parts.any(part => part is not :certain(_))
+  prove not stream.is_contradicted_in(code, layout.flipped(received), found)
+  prove stream.is_contradicted_in(code, layout.flipped(received), found)
+    or stream.is_contradicted_in(code, received, found)
+  proof_only(stream.is_contradicted_in(code, received, found))
 }
 
 fn over_wires(sent: [Bool], is_swapped: Bool) -> List<Bool> {

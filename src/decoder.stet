@@ -85,7 +85,11 @@ fn Decoder.search(self) -> Report {
   claim @invents_no_repair(result.parts, result.repairs)
   claim @salvages_nothing_contradicted(result.parts)
 
-  @report_on(@fit().stretches)
+  stretches = @fit().stretches
+  var parts = @parts_of(stretches)
+  @doubt_contradicted(edit parts, stretches)
+  repairs = @repairs(parts)
+  Report { parts, repairs }
 }
 
 // What the best readings cost, and how they line up.
@@ -94,18 +98,6 @@ pub data Fit { cost: Int, stretches: List<Stretch> }
 pub fn Decoder.fit(self) -> Fit {
   trellis = Trellis.new(@code, @marker, @received)
   Fit { cost: trellis.cost, stretches: boundaries.find(trellis, @received.size) }
-}
-
-pub fn Decoder.report_on(self, stretches: [Stretch]) -> Report {
-  claim @bears_out(result.parts) and doubts_beside_losses(result.parts)
-  claim @lists_every_repair(result.parts, result.repairs)
-  claim @invents_no_repair(result.parts, result.repairs)
-  claim @salvages_nothing_contradicted(result.parts)
-
-  var parts = @parts_of(stretches)
-  @doubt_contradicted(edit parts, stretches, @received)
-  repairs = @repairs(parts)
-  Report { parts, repairs }
 }
 
 // Returns a part for each stretch, going by the best readings alone. A block is certain exactly
@@ -193,15 +185,9 @@ fn Decoder.is_framed(self, stretches: [Stretch], index: Size, extent: Span) -> B
 
 // A payload that repeats may read just as well from another bit, and after heavy damage the wrong
 // reading can be the cheapest. So once any part is in doubt, so is each block that an intact row
-// contradicts. The parts were read from `source`, which is these bits or the same bits flipped.
-pub fn Decoder.doubt_contradicted(
-  self,
-  edit parts: List<Part>,
-  stretches: [Stretch],
-  source: [Bool],
-) {
-  proved require source.size == @received.size,
-    (Decoder { ..self, received: source }).bears_out(parts)
+// contradicts.
+fn Decoder.doubt_contradicted(self, edit parts: List<Part>, stretches: [Stretch]) {
+  proved require @bears_out(parts)
   claim parts.size == (old parts).size
   claim if (old parts).all(part => part is :certain(_)) {
     parts == old parts
@@ -216,7 +202,7 @@ pub fn Decoder.doubt_contradicted(
     invariant every earlier in 0..index { @follows_rows((old parts)[earlier], parts[earlier]) }
 
     :certain(found) = parts[index] else continue
-    candidates = @candidates_for(found, source, row_blocks)
+    candidates = @candidates_for(found, @received, row_blocks)
     if candidates.size > 1 {
       :in_step(extents) = stretches[index] else panic("a certain block is in step")
       parts[index] = :uncertain(UncertainBlock { span: extents.covered(), candidates })
@@ -224,8 +210,9 @@ pub fn Decoder.doubt_contradicted(
   }
 }
 
-// Returns a block's own payload, and then those of the intact rows' blocks that overlap it.
-fn Decoder.candidates_for(
+// Returns a block's own payload, and then those of the intact rows' blocks that overlap it. The
+// block was read from `source`, which is these bits or the same bits flipped.
+pub fn Decoder.candidates_for(
   self,
   found: CertainBlock,
   source: [Bool],
@@ -414,7 +401,7 @@ spec fn Decoder.is_row_payload(self, extent: Span, payload: [Bool]) -> Bool {
   }
 }
 
-spec fn Decoder.is_contradicted(self, found: CertainBlock) -> Bool {
+pub spec fn Decoder.is_contradicted(self, found: CertainBlock) -> Bool {
   any start in 0..@received.size {
     @overlaps_row_block(found.span, start) and @payload_from(start) != found.payload
   }

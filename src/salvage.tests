@@ -172,3 +172,9 @@ test "one flipped bit puts all of it in doubt, unless it's only read one way up"
   plain = code.decode(received).parts
   expect plain[0] is :uncertain(_) and plain[1..].all(part => part is :certain(_))
 }
+
+test "one flipped bit can cost plain decoding nearly every block too" {
+  code = code_for(64)
+  parts = code.decode(with_flipped(code.encode_bytes("ka".repeat(800)), 2)).parts
+  expect parts.size == 201 and parts.count(part => part is :uncertain(_)) == 200
+}

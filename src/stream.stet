@@ -6,7 +6,7 @@ import ./decoder { Decoder }
 import ./layout { is_stream, stream_payload }
 import ./marker { Marker, MarkerError }
 import ./padding
-import ./report { Ambiguous, Report }
+import ./report { Ambiguous, CertainBlock, Report }
 import ./wiring { BothWays, EitherWay }
 
 // In trials, eight bits let far less noise pass for blocks than six did, and this pattern left the
@@ -70,8 +70,11 @@ pub fn StreamCode.decode(self, received: [Bool]) -> Report {
 
 // Decodes a whole stream that may have had every bit flipped. The report is what `decode` gives for
 // the way up that fits better. If both fit equally well, it's certain only of what they agree on.
+// Once any part is in doubt, intact rows count against a block whichever way up they are.
 pub fn StreamCode.decode_either_way(self, received: [Bool]) -> EitherWay {
   spec other_way = layout.flipped(received)
+  spec as_arrived = Decoder { code: @block, marker: @marker, received }
+  spec turned_over = Decoder { code: @block, marker: @marker, received: other_way }
   spec is_settled =
     @shows_way_up(received.size) or result.report.parts.all(part => part is :certain(_))
 
@@ -88,16 +91,14 @@ pub fn StreamCode.decode_either_way(self, received: [Bool]) -> EitherWay {
   }
 
   claim if result.is_inverted {
-    (Decoder { code: @block, marker: @marker, received: other_way }).supports(result.report)
+    turned_over.supports(result.report)
   } else {
-    (Decoder { code: @block, marker: @marker, received }).supports(result.report)
+    as_arrived.supports(result.report)
   }
 
   // Whichever way up is chosen may be wrong, so the rows of both have a say in what's salvaged.
-  claim (Decoder { code: @block, marker: @marker, received })
-    .salvages_nothing_contradicted(result.report.parts)
-  claim (Decoder { code: @block, marker: @marker, received: other_way })
-    .salvages_nothing_contradicted(result.report.parts)
+  claim as_arrived.salvages_nothing_contradicted(result.report.parts)
+  claim turned_over.salvages_nothing_contradicted(result.report.parts)
 
   proof layout.stream_has_one_way_up(@block, @marker.bits, received)
   opposite = received.map(bit => not bit)
@@ -155,4 +156,9 @@ spec fn StreamCode.carries(self, payload: [Bool], message: [u8]) -> Bool {
   size < payload.size
     and bit_list.spells(payload[..size], message)
     and padding.is_padded(payload, payload[..size], @block.payload_size)
+}
+
+// Whether an intact row in these bits overlaps the block, and says something else.
+pub spec fn is_contradicted_in(code: StreamCode, bits: [Bool], found: CertainBlock) -> Bool {
+  (Decoder { code: code.block, marker: code.marker, received: bits }).is_contradicted(found)
 }

@@ -3,13 +3,14 @@
 import ./boundaries { Stretch }
 import ./decoder { Decoder }
 import ./report { Part, Report, UncertainBlock }
+import ./rows
 import ./span { Span }
 
 // `is_inverted` is true only if the bits fit better with every one flipped. The report's payloads,
 // candidates and repaired bits are then those of the flipped bits, which is the sender's way up.
 pub data EitherWay { report: Report, is_inverted: Bool }
 
-// One decoder has the bits as they arrived, and the other has them all flipped.
+// Each decoder has the other's bits, all flipped.
 pub data BothWays { upright: Decoder, flipped: Decoder }
   where upright.code == flipped.code and upright.received.size == flipped.received.size
 
@@ -33,12 +34,23 @@ fn BothWays.search(self) -> EitherWay {
   own = @upright.fit()
   rival = @flipped.fit()
   if rival.cost < own.cost {
-    EitherWay { report: @flipped.report_on(rival.stretches), is_inverted: true }
+    turned_over = BothWays { upright: @flipped, flipped: @upright }
+    EitherWay { report: turned_over.report_on_win(rival.stretches), is_inverted: true }
   } else if own.cost < rival.cost {
-    EitherWay { report: @upright.report_on(own.stretches), is_inverted: false }
+    EitherWay { report: @report_on_win(own.stretches), is_inverted: false }
   } else {
     EitherWay { report: @report_on_tie(own.stretches, rival.stretches), is_inverted: false }
   }
+}
+
+// The upright bits fit better, but a payload that repeats can do that by chance.
+fn BothWays.report_on_win(self, stretches: [Stretch]) -> Report {
+  claim @upright.supports(result) and @flipped.salvages_nothing_contradicted(result.parts)
+
+  var parts = @upright.parts_of(stretches)
+  @doubt_contradicted(edit parts, stretches.map(stretch => stretch.covered()))
+  repairs = @upright.repairs(parts)
+  Report { parts, repairs }
 }
 
 // Neither way up may be given as the answer, so this keeps only what they agree on.
@@ -54,31 +66,40 @@ fn BothWays.report_on_tie(self, own: [Stretch], rivals: [Stretch]) -> Report {
 
   own_parts = @upright.parts_of(own_stretches)
   prove @upright.bears_out(own_parts)
-  agreed = agreed_parts(own_parts, @flipped.parts_of(rival_stretches), covered)
+  var parts = agreed_parts(own_parts, @flipped.parts_of(rival_stretches), covered)
 
   // Intact rows only count once something is in doubt, which may be by a disagreement alone.
-  parts = @checked_against_rows(agreed, own_stretches, covered)
+  @doubt_contradicted(edit parts, covered)
   repairs = @upright.repairs(parts)
   Report { parts, repairs }
 }
 
-// Each way up starts from the same parts, so that a block gets candidates from the rows of both.
-fn BothWays.checked_against_rows(
-  self,
-  parts: [Part],
-  stretches: [Stretch],
-  covered: [Span],
-) -> List<Part> {
+// Does what `Decoder.doubt_contradicted` does, with the intact rows of both ways up.
+fn BothWays.doubt_contradicted(self, edit parts: List<Part>, covered: [Span]) {
   proved require @upright.bears_out(parts)
-  claim result.size == parts.size
-  claim every index, part in result { part == parts[index] or part is :uncertain(_) }
-  claim @upright.salvages_nothing_contradicted(result)
-  claim @flipped.salvages_nothing_contradicted(result)
+  claim parts.size == (old parts).size
+  claim if (old parts).all(part => part is :certain(_)) {
+    parts == old parts
+  } else {
+    every index in 0..parts.size { @follows_rows((old parts)[index], parts[index]) }
+  }
 
-  var after_own_rows = copy parts, after_rival_rows = copy parts
-  @upright.doubt_contradicted(edit after_own_rows, stretches, @upright.received)
-  @flipped.doubt_contradicted(edit after_rival_rows, stretches, @upright.received)
-  agreed_parts(after_own_rows, after_rival_rows, covered)
+  if parts.all(part => part is :certain(_)) { return }
+
+  source = @upright.received
+  own_rows = rows.block_starts(@upright.code, @upright.marker.bits, source)
+  rival_rows = rows.block_starts(@flipped.code, @flipped.marker.bits, @flipped.received)
+  for index in 0..parts.size {
+    invariant every earlier in 0..index { @follows_rows((old parts)[earlier], parts[earlier]) }
+
+    :certain(found) = parts[index] else continue
+    own = @upright.candidates_for(found, source, own_rows)
+    rivals = @flipped.candidates_for(found, source, rival_rows)
+    if own.size > 1 or rivals.size > 1 {
+      candidates = Set.of(own + rivals).keys()
+      parts[index] = :uncertain(UncertainBlock { span: covered[index], candidates })
+    }
+  }
 }
 
 // `covered` has the span that each part takes if it's uncertain.
@@ -116,7 +137,19 @@ fn payloads_of(part: Part) -> List<List<Bool>> {
   }
 }
 
-// Whether both are certain of one payload. It's for use in claims.
+// The claims above are written in these terms.
+
+// Whether a part has been put in doubt if any row contradicts it, and is otherwise unchanged.
+spec fn BothWays.follows_rows(self, before: Part, after: Part) -> Bool {
+  if before is :certain(found)
+      and (@upright.is_contradicted(found) or @flipped.is_contradicted(found)) {
+    after is :uncertain(_)
+  } else {
+    after == before
+  }
+}
+
+// Whether both are certain of one payload.
 spec fn agree(own: Part, rival: Part) -> Bool {
   own is :certain(found) and rival is :certain(other) and found.payload == other.payload
 }
