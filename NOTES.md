@@ -1,12 +1,9 @@
 # Notes
 
-## Open questions
-- What should `decode_either_way` give for bits that fit equally well both ways up? The ticket only says that they aren't inverted. Rule 4 forbids picking a way, so the blocks that the two ways disagree about are in doubt. That happens to about one in five streams of one 64-bit block with a slip. With a few codes, it even happens to an undamaged stream of one block, where rules 3 and 4 can't both hold, and rule 4 wins. README.md says which codes those are.
-
 ## Rules that must always hold
 1. If I know where a block starts and ends, and it lost or gained at most one bit, I get its exact payload.
 2. A block is never accepted unless it's within one slip of what the encoder writes for that payload.
-3. An undamaged stream gives me back what was sent, with no repairs and nothing uncertain.
+3. An undamaged stream gives me back what was sent, with no repairs and nothing uncertain. When I decode either way up, rule 4 outranks this for a lone block that's intact both ways up.
 4. When two readings of a stream fit equally well and disagree about a block, I'm never given one of them as the answer.
 5. I'm told of every repair to the blocks that I'm given, and to the markers between them.
 6. Damage in one place doesn't cost me the rest of the stream, so long as its markers can be told from its blocks.
@@ -28,7 +25,7 @@
 - A block beside a lost stretch is uncertain, even if it's intact. So is a repaired block beside a marker with more than one slip.
 - A report takes its spans and repairs from one of the best readings, and that reading's markers decide whether a block is beside a garbled one. So a slip on each side of a marker can be reported as one garbled marker.
 - A lost stretch runs up to the next block's start, so it takes in the marker before that block.
-- A stream is inverted only if its best readings cost less with every bit flipped. If both ways up cost the same, the best readings of both are lined up together, and a block is certain only if it's certain both ways, with the same payload.
+- A stream is inverted only if its best readings cost less with every bit flipped, however narrowly. If both ways up cost exactly the same, it isn't inverted. The best readings of both are lined up together, and a block is certain only if it's certain both ways, with the same payload.
 - In such a tie, certain blocks' spans and the repairs are those of the bits as they arrived.
 - The streams of `encode` and `encode_bytes` keep their format, with no CRC, block numbers or scrambling.
 - An empty payload is an empty stream. An empty message of bytes takes one block.
