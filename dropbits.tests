@@ -71,3 +71,22 @@ test "each failure says what went wrong" {
   expect "{PacketError.too_many_packets}"
     == "a message's pieces and spares can't be more than 255 in all"
 }
+
+test "a stream that's filled up to whole bytes needs its count of bits" {
+  code = StreamCode.new(BlockCode.new(64))
+  sent = code.encode_bytes("Meet me at nine.")
+  stored = sent + [false; 3]
+  expect sent.size == 229
+  expect code.bytes_of(code.decode(stored)) fails Ambiguous { .. }
+  expect code.bytes_of(code.decode(stored[..229])).utf8_lossy() == "Meet me at nine."
+}
+
+test "packets that are filled up to whole bytes only have a leftover" {
+  code = PacketCode.new(StreamCode.new(BlockCode.new(64)))
+  sent = code.encode("Meet me at nine.", 7).flatten()
+  received = code.decode(sent + [false; 2])
+  expect sent.size == 1446 and received.leftovers == [Span { start: 1446, end: 1448 }]
+  expect received.messages is [message]
+    and message.outcome is :delivered(delivery)
+    and delivery.bytes.utf8_lossy() == "Meet me at nine."
+}
