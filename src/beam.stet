@@ -7,10 +7,11 @@
 // A packet with one slip is never lost. Until the slip there's one reading. After it, two at most
 // cost one slip, of which one is a bit short and the other a bit long, so they never meet.
 
-import ./bit_list
+import ./packed { Packed }
 import ./slip { max_size_change }
 import ./span { Span }
 import ./stream { StreamCode }
+import ./tally { Tally }
 
 // A reading is dropped if it has this many better ones, or needs more slips than the best by more
 // than `max_extra_slips`.
@@ -27,27 +28,84 @@ data Cut { at: Size, slips: Int = 0, strain: Int = 0, previous: Size = 0 }
 // The first cut is the start, and those from `first_end` on are where the readings now end.
 pub type Beam {
   code: read StreamCode,
-  capture: [Bool],
+  capture: read Tally,
   rivals: [Size],
   cuts: List<Cut>,
   first_end: Size = 0,
-  block_count: Size = 0,
+
+  // For each block, the indexes of the cuts where it ends, cheapest first. A reading's *rank* is
+  // its place among those.
+  layers: List<Span> = [],
+
+  // The reading that was traced last, as the index of the cut after each block, and its payload.
+  path: List<Size> = [],
+  pub readonly payload: Packed,
 }
 
 // `rivals` are the later places where other packets seem to start, in order.
-pub fn Beam.new(code: StreamCode, capture: [Bool], start: Size, rivals: [Size]) -> Beam {
-  Beam { code, capture, rivals, cuts: [Cut { at: start }] }
+pub fn Beam.new(code: StreamCode, capture: Tally, start: Size, rivals: [Size]) -> Beam {
+  var cuts = List<Cut>()
+  cuts.reserve(4 * max_readings)
+  cuts.push(Cut { at: start })
+  Beam { code, capture, rivals, cuts, payload: Packed.new() }
 }
 
-// Reads on until there are this many blocks. Returns their spans in each reading, cheapest first.
-pub fn Beam.readings_of(edit self, block_count: Size) -> List<List<Span>> {
-  while @block_count < block_count and @first_end < @cuts.size {
-    if @block_count > 0 { @advance(:marker) }
+// Reads on if need be, and returns how many readings there are of this many blocks.
+pub fn Beam.count_readings(edit self, block_count: Size) -> Size {
+  while @layers.size < block_count {
+    if not @layers.is_empty() { @advance(:marker) }
     @advance(:block)
-    @block_count += 1
+    if @first_end == @cuts.size { return 0 }
+    @layers.push(Span { start: @first_end, end: @cuts.size })
   }
 
-  @cuts[@first_end..].map(end => @blocks_before(end))
+  @layers[block_count - 1].size()
+}
+
+// Whether some reading's payload starts with these bits. Tiny blocks have many false starts, and
+// this gives up on most after a few blocks.
+pub fn Beam.opens_with(edit self, word: Packed) -> Bool {
+  per_block = @code.block.payload_size
+  for block_count in 1..=word.size.ceil_div(per_block) {
+    size = min(block_count * per_block, word.size)
+    var has_match = false
+    for rank in 0..@count_readings(block_count) {
+      @trace(rank, size)
+      has_match = @payload.number_at(0, size) == word.number_at(0, size)
+      if has_match { break }
+    }
+
+    if not has_match { return false }
+  }
+
+  true
+}
+
+// Sets `payload` to the first `size` bits in a reading of just the blocks that hold them. What that
+// shares with the reading that was traced last is kept.
+pub fn Beam.trace(edit self, rank: Size, size: Size) {
+  per_block = @code.block.payload_size
+  block_count = size.ceil_div(per_block)
+  @path.truncate(min(size, @payload.size) / per_block)
+  @path.grow_to(block_count, 0)  // No block ends at cut 0.
+
+  var kept = block_count, end = @layers[block_count - 1].start + rank
+  while kept > 0 and @path[kept - 1] != end {
+    kept -= 1
+    @path[kept] = end
+    end = @cuts[@cuts[end].previous].previous
+  }
+
+  @payload.truncate(kept * per_block)
+  for cut in @path[kept..] {
+    @capture.copy_payload(@block_before(cut), min(per_block, size - @payload.size), edit @payload)
+  }
+}
+
+pub fn Beam.traced_blocks(self) -> List<Span> { @path.map(cut => @block_before(cut)) }
+
+fn Beam.block_before(self, cut: Size) -> Span {
+  Span { start: @cuts[@cuts[cut].previous].at, end: @cuts[cut].at }
 }
 
 type Kind = block | marker
@@ -75,11 +133,13 @@ fn Beam.advance(edit self, kind: Kind) {
 
 // Returns none for a block that can't be repaired, or for bits that aren't all in the capture.
 fn Beam.slips_in(self, kind: Kind, start: Size, size: Size) -> Int? {
-  bits = try @capture.slice(start, start + size)
-  match kind {
-    :marker => @code.marker.slips_to(bit_list.to_number(bits), size)
-    :block => if @code.block.accepts(bits) { (size - @code.block.size()).abs() } else { none }
+  if start + size > @capture.bits.size { return none }
+  if kind is :marker {
+    return @code.marker.slips_to(@capture.bits.number_at(start, size), size)
   }
+
+  repair = @capture.repair_of(Span { start, end: start + size }) catch _ { return none }
+  Int(repair is not none)
 }
 
 // Adds a block or a marker to the reading that ends with one cut, unless that's too much strain.
@@ -124,16 +184,4 @@ fn Beam.prune(edit self) {
   limit = @cuts[@first_end].slips + max_extra_slips
   close = @cuts[@first_end..].count(cut => cut.slips <= limit)
   @cuts.truncate(@first_end + min(close, max_readings))
-}
-
-fn Beam.blocks_before(self, last: Cut) -> List<Span> {
-  var blocks = List<Span>(), end = last
-  for _ in 0..@block_count {
-    start = @cuts[end.previous]
-    blocks.push(Span { start: start.at, end: end.at })
-    end = @cuts[start.previous]
-  }
-
-  blocks.reverse()
-  blocks
 }

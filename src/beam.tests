@@ -2,10 +2,17 @@ import ./block { BlockCode }
 import ./helpers { all_slips, all_words, bits }
 
 fn payloads_read(code: StreamCode, capture: [Bool], block_count: Size) -> List<List<Bool>> {
-  var beam = Beam.new(code, capture, 0, [])
-  beam.readings_of(block_count).map(
-    blocks => blocks.flat_map(span => code.block.decode(capture[span.start..span.end]).payload)
-  )
+  tallied = Tally.new(code.block, capture)
+  var beam = Beam.new(code, tallied, 0, []), payloads = List<List<Bool>>()
+  for rank in 0..beam.count_readings(block_count) {
+    beam.trace(rank, block_count * code.block.payload_size)
+    payload = beam.traced_blocks()
+      .flat_map(span => code.block.decode(capture[span.start..span.end]).payload)
+    expect beam.payload == Packed.of(payload)
+    payloads.push(payload)
+  }
+
+  payloads
 }
 
 test "one slip anywhere in three tiny blocks leaves their payload among the readings" {
@@ -28,8 +35,9 @@ test "intact blocks have just one reading, and too few bits have none" (payload:
 
 fn reads_to_end(code: StreamCode, line: Str, block_count: Size, rivals: [Size]) -> Bool {
   capture = bits(line)
-  var beam = Beam.new(code, capture, 0, rivals)
-  not beam.readings_of(block_count).is_empty()
+  tallied = Tally.new(code.block, capture)
+  var beam = Beam.new(code, tallied, 0, rivals)
+  beam.count_readings(block_count) > 0
 }
 
 test "a reading gets past one badly garbled marker, but not far along a stuck line" {

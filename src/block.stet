@@ -131,12 +131,6 @@ pub fn BlockCode.decode(self, received: [Bool]) -> DecodedBlock fails Unrepairab
   DecodedBlock { payload, repair }
 }
 
-// Whether `decode` would succeed. This is faster, since it builds no payload.
-internal fn BlockCode.accepts(self, received: [Bool]) -> Bool {
-  repair = @find_repair(received) catch _ { return false }
-  @has_valid_checks(received, repair)
-}
-
 // Says of each index whether an intact block starts there. The sums slide along, so that the time
 // for each bit doesn't grow with the block's size.
 internal fn BlockCode.intact_starts(self, received: [Bool]) -> List<Bool> {

@@ -8,10 +8,12 @@ import ./bit_list
 import ./decoder { Decoder }
 import ./frame { Frame, PieceSize, sync_word }
 import ./opening
+import ./packed { Packed }
 import ./report { Repair }
 import ./slip { max_size_change }
 import ./span { Span }
 import ./stream { StreamCode }
+import ./tally { Tally }
 
 // A packet that passed its check. `slips` is how many its repairs stand for.
 pub data Sighting { content: Frame, span: Span, repairs: List<Repair>, slips: Int }
@@ -20,11 +22,12 @@ pub data Finder { code: read StreamCode, piece_size: PieceSize, capture: [Bool] 
 
 // Returns the packets in the capture's order.
 pub fn Finder.find(self) -> List<Sighting> {
-  starts = opening.possible_starts(@code, @capture).filter(start => @has_sync_word_at(start))
+  tallied = Tally.new(@code.block, @capture)
+  starts = @starts_in(tallied)
   var found = List<Sighting>()
   for start in starts {
     rivals = starts[starts.partition_point(other => other < start + sync_word.size)..]
-    for sighting in take @sightings_at(start, rivals) {
+    for sighting in take @sightings_at(tallied, start, rivals) {
       if edit found.last() is some(last) and last.is_same_packet(sighting) {
         if sighting.slips < last.slips { last = sighting }
       } else {
@@ -43,33 +46,28 @@ fn Sighting.is_same_packet(self, later: Sighting) -> Bool {
 }
 
 // Returns each reading that passes the check, of those whose first block starts here.
-fn Finder.sightings_at(self, start: Size, rivals: [Size]) -> List<Sighting> {
+fn Finder.sightings_at(self, tallied: Tally, start: Size, rivals: [Size]) -> List<Sighting> {
   block_count = frame.block_count(@piece_size, @code.block.payload_size)
-  var search = Beam.new(@code, @capture, start, rivals)
-  search.readings_of(block_count).filter_map(blocks => @sighting_of(blocks))
-}
-
-// Tiny blocks have many false starts, and this gives up on most after a few blocks.
-fn Finder.has_sync_word_at(self, start: Size) -> Bool {
-  var search = Beam.new(@code, @capture, start, [])
-  for size in [sync_word.size / 8, sync_word.size / 3, sync_word.size] {
-    readings = search.readings_of(size.ceil_div(@code.block.payload_size))
-    if not readings.any(blocks => @payload_in(blocks).starts_with(sync_word[..size])) {
-      return false
-    }
+  var search = Beam.new(@code, tallied, start, rivals), sightings = List<Sighting>()
+  for rank in 0..search.count_readings(block_count) {
+    search.trace(rank, block_count * @code.block.payload_size)
+    content = Frame.from_payload(search.payload.bytes, @piece_size) else continue
+    sightings.push(@sighting_of(content, search.traced_blocks()))
   }
 
-  true
+  sightings
 }
 
-fn Finder.payload_in(self, blocks: [Span]) -> List<Bool> {
-  blocks.flat_map(
-    extent => (@reader().block_at(extent) else panic("a reading's blocks can be repaired")).payload
-  )
+// Returns the places from which the sync word can be read, in order.
+fn Finder.starts_in(self, tallied: Tally) -> List<Size> {
+  word = Packed.of(sync_word)
+  opening.possible_starts(@code, @capture).filter(start => {
+    var search = Beam.new(@code, tallied, start, [])
+    search.opens_with(word)
+  })
 }
 
-fn Finder.sighting_of(self, blocks: [Span]) -> Sighting? {
-  content = try Frame.from_payload(@payload_in(blocks), @piece_size)
+fn Finder.sighting_of(self, take content: Frame, blocks: [Span]) -> Sighting {
   first = @outer_marker(blocks[0].start, :before)
   last = @outer_marker(blocks[blocks.size - 1].end, :after)
 

@@ -52,12 +52,12 @@ pub fn Frame.to_payload(self, per_block: Size) -> List<Bool> {
   payload
 }
 
-// Undoes `to_payload`. Returns none if the check fails, or no sender would have written this.
-pub fn Frame.from_payload(payload: [Bool], piece_size: PieceSize) -> Frame? {
-  size = size_in_bits(piece_size)
-  bytes = try bit_list.to_bytes(try payload.slice(0, size))
-  if payload[size..].has(true) { return none }
-  Frame.from_bytes(bytes, piece_size)
+// Undoes `to_payload`, given its bits as bytes. Returns none if the check fails, or no sender would
+// have written this.
+pub fn Frame.from_payload(payload: [u8], piece_size: PieceSize) -> Frame? {
+  bytes = try payload.slice(0, size_in_bits(piece_size) / 8)
+  content = try Frame.from_bytes(bytes, piece_size)
+  if payload[bytes.size..].any(byte => byte != 0) { none } else { content }
 }
 
 fn Frame.to_bytes(self) -> List<u8> {

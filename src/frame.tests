@@ -1,3 +1,7 @@
+import ./packed { Packed }
+
+fn read_back(payload: [Bool]) -> Frame? { Frame.from_payload(Packed.of(payload).bytes, 3) }
+
 fn frame_with(length: Length, index: u8) -> Frame {
   Frame { label: Label { number: 7, length, check: 9 }, share: Share { index, bytes: [1, 2, 3] } }
 }
@@ -8,17 +12,17 @@ test "a frame reads back as it was written" (number: u16, check: u32, bytes: [u8
     share: Share { index: each(0, 254), bytes: bytes[..] },
   }
 
-  expect Frame.from_payload(sent.to_payload(each(1, 13, 500)), 3) == sent
+  expect read_back(sent.to_payload(each(1, 13, 500))) == sent
 }
 
 test "a frame is refused if any bit is flipped, even in its padding" {
   payload = frame_with(3, 0).to_payload(64)
   for at in 0..payload.size {
-    expect Frame.from_payload(payload[..at] + [not payload[at]] + payload[at + 1..], 3) is none
+    expect read_back(payload[..at] + [not payload[at]] + payload[at + 1..]) is none
   }
 }
 
 test "a frame that no sender would write is refused, though it passes its check" {
-  expect Frame.from_payload(frame_with(766, 0).to_payload(64), 3) is none
-  expect Frame.from_payload(frame_with(3, 255).to_payload(64), 3) is none
+  expect read_back(frame_with(766, 0).to_payload(64)) is none
+  expect read_back(frame_with(3, 255).to_payload(64)) is none
 }
