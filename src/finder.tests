@@ -1,6 +1,8 @@
 import random
 import ./block { BlockCode }
-import ./helpers { all_slips, damaged, random_bits, random_bytes, random_fault, with_slip }
+import ./helpers {
+  all_slips, damaged, random_bits, random_bytes, random_fault, with_flipped, with_slip,
+}
 import ./packet { PacketCode }
 import ./slip { Slip }
 
@@ -136,4 +138,18 @@ test "a packet that's full of what looks like other packets' starts is found" (s
   piece = u32(0xe4c2d000).be_bytes().repeat(6)
   sent = packet_for(code, piece)
   expect sightings(code, piece, with_slip(edit rng, sent, rng.below(sent.size)) + sent).size == 2
+}
+
+test "a packet that holds the sync word survives a flipped bit in any marker" {
+  code = usual_stream()
+  sender = PacketCode.new(code)
+  pink = [u8(0xe4), 0xc2, 0xd0].repeat(10)
+  sent = sender.encode(pink, 7)[0]
+  line = with_flipped(sent, 79 * each(0..7) + each(0..8))
+  expect sent.size == 482
+    and (Finder { code, piece_size: 32, capture: line }).find() is [found]
+    and mended(code, line, found) == sent
+  expect sender.decode(line).messages is [message]
+    and message.outcome is :delivered(delivery)
+    and delivery.bytes == pink
 }

@@ -82,10 +82,53 @@ fn repairs_as_well_as_a_stream(payload_size: Size) -> Bool {
   found >= recovered
 }
 
+fn delivers_large_blocks_with_a_flipped_marker_bit() -> Bool {
+  block = BlockCode.new(16_384)
+  code = PacketCode.new(StreamCode.new(block), 4096)
+  var rng = random.new(3), delivered = 0
+  for _ in 0..1500 {
+    bytes = random_bytes(edit rng, 4096)
+    var line = code.encode(bytes, 7, spares: 0).flatten()
+    at = (1 + rng.below(2)) * (block.size() + marker_size) + rng.below(marker_size)
+    line[at] = not line[at]
+    delivered += Int(deliveries(code, line) == [bytes])
+  }
+
+  Console.print("a flipped bit between large blocks: {delivered} of 1500 delivered")
+  delivered == 1500
+}
+
+fn deliveries(code: PacketCode, capture: [Bool]) -> List<List<u8>> {
+  code.decode(capture).messages.filter_map(message => if message.outcome is :delivered(delivery) {
+    some(delivery.bytes)
+  } else {
+    none
+  })
+}
+
+// Returns how many of 1,000 messages in one color are delivered, or none if any is wrong.
+fn count_delivered(color: [u8; 3]) -> Size? {
+  code = PacketCode.new(StreamCode.new(BlockCode.new(8)))
+  bytes = List.filled_by(256, at => color[at % 3])
+  sent = code.encode(bytes, 7, spares: 8).flatten()
+  var rng = random.new(4), all = List<List<u8>>()
+  for _ in 0..1000 { all.append(deliveries(code, slipped(edit rng, sent, 50))) }
+  if all.any(other => other != bytes) { none } else { all.size }
+}
+
+fn delivers_sync_words_as_often() -> Bool {
+  pink = count_delivered([0xe4, 0xc2, 0xd0]) else return false
+  other = count_delivered([0xe4, 0xc2, 0xe0]) else return false
+  Console.print("one slip in 50 bits: {pink} delivered with the sync word, and {other} without")
+  4 * pink >= 3 * other and other >= 320
+}
+
 fn main() -> u8 {
   for payload_size in [1, 4, 8, 19, 64, 256, 4096] {
     if not repairs_as_well_as_a_stream(payload_size) { return 1 }
   }
 
+  if not delivers_large_blocks_with_a_flipped_marker_bit() { return 1 }
+  if not delivers_sync_words_as_often() { return 1 }
   if survives_damage_at_every_bit() and delivers_most_of_a_thousand() { 0 } else { 1 }
 }
