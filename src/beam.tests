@@ -1,5 +1,5 @@
 import ./block { BlockCode }
-import ./helpers { all_slips, all_words, bits }
+import ./helpers { all_slips, all_words, bits, with_flipped }
 
 fn payloads_read(code: StreamCode, capture: [Bool], block_count: Size) -> List<List<Bool>> {
   tallied = Tally.new(code.block, capture)
@@ -21,6 +21,18 @@ test "one slip anywhere in three tiny blocks leaves their payload among the read
     for slipped in all_slips(code.encode(payload)) {
       for after in ["", "0", "1"] {
         expect payloads_read(code, slipped + bits(after), 3).has(payload)
+      }
+    }
+  }
+}
+
+test "so does a flipped bit in either of their markers" {
+  code = StreamCode.new(BlockCode.new(1, each(0..4)), each("001", "010", "110", "0101"))
+  size = code.marker.size()
+  for payload in all_words(3) {
+    for offset in 0..size {
+      for at in [3 + offset, 6 + size + offset] {
+        expect payloads_read(code, with_flipped(code.encode(payload), at), 3).has(payload)
       }
     }
   }

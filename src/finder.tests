@@ -153,3 +153,40 @@ test "a packet that holds the sync word survives a flipped bit in any marker" {
     and message.outcome is :delivered(delivery)
     and delivery.bytes == pink
 }
+
+// Returns random bytes, a few that repeat, or the sync word over and over.
+fn random_piece(edit rng: random.Rng, size: Size) -> List<u8> {
+  unit: List<u8> = match rng.below(4) {
+    0 => random_bytes(edit rng, size)
+    1 => random_bytes(edit rng, 1 + rng.below(2))
+    2 => [0xe4, 0xc2, 0xd0]
+    else => [0xe4, 0xc2, 0xde, 0x4c, 0x2d]
+  }
+
+  List.filled_by(size, at => unit[at % unit.size])
+}
+
+test "a packet with a flipped marker bit is found, whatever is in it or around it" (seed: Int) {
+  var rng = random.new(seed)
+  code = random_code(edit rng)
+  piece = random_piece(edit rng, 1 + rng.below(8 + code.block.payload_size))
+  sent = packet_for(code, piece)
+  period = code.block.size() + code.marker.size()
+  for offset in 0..code.marker.size() {
+    line = with_flipped(sent, period * rng.below(sent.size / period + 1) + offset)
+    capture = random_filler(edit rng, sent) + line + random_filler(edit rng, sent)
+    expect sightings(code, piece, capture) is [found] and found.slips <= 2
+  }
+}
+
+test "a flipped bit in every marker is repaired, whatever the packet holds" (seed: Int) {
+  var rng = random.new(seed)
+  code = StreamCode.new(BlockCode.new([20, 24, 40, 64][rng.below(4)]))
+  piece = random_piece(edit rng, 60)
+  var line = packet_for(code, piece)
+  for start in 0..line.size by code.block.size() + 8 {
+    line = with_flipped(line, start + rng.below(8))
+  }
+
+  expect sightings(code, piece, line).size == 1
+}

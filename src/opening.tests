@@ -1,6 +1,6 @@
 import random
 import ./block { BlockCode }
-import ./helpers { damaged, random_bits, random_fault }
+import ./helpers { damaged, random_bits, random_fault, with_flipped }
 
 fn code_for(payload_size: Size) -> StreamCode { StreamCode.new(BlockCode.new(payload_size)) }
 
@@ -47,4 +47,17 @@ test "the fits agree with a plain edit distance, and each with one slip is a sta
 test "of an intact opening's echoes, only those with one slip are starts" {
   code = code_for(4)
   expect possible_starts(code, List.filled(30, false) + code.encode(sync_word)) == [29, 30, 31]
+}
+
+// A tiny first block can be all ones, and then it also fits from a nearby bit.
+test "an opening with a flipped marker bit is a start, though its echo may fit better" {
+  (payload_size, remainder) = each((1, 2), (2, 3), (3, 0), (1, 1), (8, 1))
+  code = StreamCode.new(BlockCode.new(payload_size, remainder), each("001", "0101", "01011001"))
+  marker = code.marker.bits
+  sent = marker + code.encode(sync_word + [false; 4])
+  for at in marker.size..70 {
+    if at % (code.block.size() + marker.size) < marker.size {
+      expect possible_starts(code, with_flipped(sent + sent, at)).has(marker.size)
+    }
+  }
 }

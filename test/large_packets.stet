@@ -40,13 +40,14 @@ fn time_of(work: fn() -> Size) -> Duration {
   best
 }
 
-// Each packet is cut short, so that a search from its start would run into many others.
-fn keeps_up(payload_size: Size) -> Bool {
+// Each packet is cut short, so that a search from its start would run into many others. The cuts
+// are at random, unless they're all to one size.
+fn keeps_up(payload_size: Size, size: Size? = none) -> Bool {
   stream = StreamCode.new(BlockCode.new(payload_size))
   code = PacketCode.new(stream, piece_size)
   var rng = random.new(payload_size)
   packets = code.encode(List.filled_by(255 * piece_size, _ => u8(rng.below(256))), 0, spares: 0)
-  capture = packets.flat_map(sent => copy sent[..rng.below(4000)])
+  capture = packets.flat_map(sent => copy sent[..size else rng.below(4000)])
 
   Console.print("packets and then a stream, with {payload_size} bits in a block")
   time_of(() => code.decode(capture).leftovers.size)
@@ -55,5 +56,11 @@ fn keeps_up(payload_size: Size) -> Bool {
 
 fn main() -> u8 {
   if not (survives(64, 255) and survives(64, 127) and survives(40_000, 200)) { return 1 }
+
+  // After a cut that's this near to a whole number of blocks, a search never falls out of step.
+  for extra in -2..=2 {
+    if not (keeps_up(8, 100 * 20 + extra) and keeps_up(64, 50 * 79 + extra)) { return 1 }
+  }
+
   if keeps_up(4) and keeps_up(57) and keeps_up(512) { 0 } else { 1 }
 }
