@@ -6,6 +6,10 @@
 //
 // A packet with one slip is never lost. Until the slip there's one reading. After it, two at most
 // cost one slip, of which one is a bit short and the other a bit long, so they never meet.
+//
+// Nor is a packet with one flipped bit in a marker. That costs two slips, so a reading that's out
+// by one bit for a block may take its place. But it has the same payload, since a block only looks
+// intact from the bit beside it if all its bits are alike.
 
 import ./packed { Packed }
 import ./slip { max_size_change }
@@ -29,7 +33,7 @@ data Cut { at: Size, slips: Int = 0, strain: Int = 0, previous: Size = 0 }
 pub type Beam {
   code: read StreamCode,
   capture: read Tally,
-  rivals: [Size],
+  starts: [Size],
   cuts: List<Cut>,
   first_end: Size = 0,
 
@@ -42,13 +46,19 @@ pub type Beam {
   pub readonly payload: Packed,
 }
 
-// `rivals` are the later places where other packets seem to start, in order.
-pub fn Beam.new(code: StreamCode, capture: Tally, start: Size, rivals: [Size]) -> Beam {
+// `starts` are all the places where packets seem to start, in order.
+pub fn Beam.new(code: StreamCode, capture: Tally, start: Size, starts: [Size]) -> Beam {
   var cuts = List<Cut>()
   cuts.reserve(4 * max_readings)
   cuts.push(Cut { at: start })
-  Beam { code, capture, rivals, cuts, payload: Packed.new() }
+  Beam { code, capture, starts, cuts, payload: Packed.new() }
 }
+
+// How many blocks it has read.
+pub fn Beam.block_count(self) -> Size { @layers.size }
+
+// About how far into the capture it has read.
+pub fn Beam.reach(self) -> Size { @cuts[@cuts.size - 1].at }
 
 // Reads on if need be, and returns how many readings there are of this many blocks.
 pub fn Beam.count_readings(edit self, block_count: Size) -> Size {
@@ -59,7 +69,7 @@ pub fn Beam.count_readings(edit self, block_count: Size) -> Size {
     @layers.push(Span { start: @first_end, end: @cuts.size })
   }
 
-  @layers[block_count - 1].size()
+  @ends_of(block_count).size
 }
 
 // Whether some reading's payload starts with these bits. Tiny blocks have many false starts, and
@@ -103,6 +113,38 @@ pub fn Beam.trace(edit self, rank: Size, size: Size) {
 }
 
 pub fn Beam.traced_blocks(self) -> List<Span> { @path.map(cut => @block_before(cut)) }
+
+// Returns the rank that the traced reading had after this many blocks.
+pub fn Beam.traced_rank(self, block_count: Size) -> Size {
+  @path[block_count - 1] - @layers[block_count - 1].start
+}
+
+// After `block_count` blocks, one beam had another's readings, each with `extra_slips` more.
+pub data Meeting { block_count: Size, extra_slips: Int }
+
+// Looks for a point at which this beam's readings ended where another's do now.
+pub fn Beam.meeting_with(self, other: Beam) -> Meeting? {
+  theirs = other.ends_of(other.block_count())
+  block_count = 1 + @layers.partition_point(layer => @cuts[layer.start].at < theirs[0].at)
+  if block_count > @layers.size { return none }
+
+  ours = @ends_of(block_count)
+  if ours.size != theirs.size { return none }
+
+  extra_slips = ours[0].slips - theirs[0].slips
+  for rank, cut in ours {
+    twin = theirs[rank]
+    if cut.at != twin.at or cut.strain != twin.strain { return none }
+    if cut.slips != twin.slips + extra_slips { return none }
+  }
+
+  Meeting { block_count, extra_slips }
+}
+
+fn Beam.ends_of(self, block_count: Size) -> [Cut] {
+  layer = @layers[block_count - 1]
+  @cuts[layer.start..layer.end]
+}
 
 fn Beam.block_before(self, cut: Size) -> Span {
   Span { start: @cuts[@cuts[cut].previous].at, end: @cuts[cut].at }
@@ -149,10 +191,6 @@ fn Beam.extend(edit self, previous: Size, kind: Kind, size: Size, slips: Int) {
   var strain = from.strain + slips
   if kind is :marker {
     if strain > max_strain { return }
-
-    // A packet may hold what looks like another's start. But with damage there too, it has most
-    // likely been cut short, and reading on through all the later packets would be slow.
-    if strain > 1 and @has_rival_in(Span { start: @cuts[from.previous].at, end: at }) { return }
     strain = max(strain - @relief(), 0)
   }
 
@@ -164,18 +202,22 @@ fn Beam.relief(self) -> Int {
   if @code.marker.size() < 6 { 1 } else { 2 }
 }
 
-// A rival at the span's end counts, and one at its start doesn't.
-fn Beam.has_rival_in(self, passed: Span) -> Bool {
-  @rivals.get(@rivals.partition_point(rival => rival <= passed.start)) is some(next)
-    and next <= passed.end
-}
-
 fn Beam.offer(edit self, cut: Cut) {
-  if edit @cuts[@first_end..].first_where(other => other.at == cut.at) is some(kept) {
+  if @cuts[@first_end..].find_where(other => @have_met(other, cut)) is some(rank) {
+    edit kept = @cuts[@first_end + rank]
     if cut.slips < kept.slips { kept = cut }
   } else {
     @cuts.push(cut)
   }
+}
+
+// After a packet that was cut short, readings can get back in step a whole block apart. They'd stay
+// apart for good, and then no later beam could share this one's work. So they meet at a start.
+fn Beam.have_met(self, one: Cut, other: Cut) -> Bool {
+  behind = min(one.at, other.at)
+  ahead = max(one.at, other.at)
+  if ahead - behind != @code.block.size() + @code.marker.size() { return ahead == behind }
+  @starts.get(@starts.partition_point(start => start <= behind)) is some(next) and next <= ahead
 }
 
 fn Beam.prune(edit self) {

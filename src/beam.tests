@@ -45,10 +45,10 @@ test "intact blocks have just one reading, and too few bits have none" (payload:
   expect payloads_read(code, sent, 5).is_empty()
 }
 
-fn reads_to_end(code: StreamCode, line: Str, block_count: Size, rivals: [Size]) -> Bool {
+fn reads_to_end(code: StreamCode, line: Str, block_count: Size, starts: [Size]) -> Bool {
   capture = bits(line)
   tallied = Tally.new(code.block, capture)
-  var beam = Beam.new(code, tallied, 0, rivals)
+  var beam = Beam.new(code, tallied, 0, starts)
   beam.count_readings(block_count) > 0
 }
 
@@ -58,11 +58,24 @@ test "a reading gets past one badly garbled marker, but not far along a stuck li
   expect not reads_to_end(code, "1010011" + "0".repeat(100), 3, [])
 }
 
-test "a reading gets past a rival's start with one slip there, but not with two" {
+test "a reading gets past another start, with one slip there or two" {
   code = StreamCode.new(BlockCode.new(4))
   expect reads_to_end(code, "1010011 0101101 1010011", 2, [14])
   expect reads_to_end(code, "1010011 01010001 1010011", 2, [])
-  expect not reads_to_end(code, "1010011 01010001 1010011", 2, [13])
+  expect reads_to_end(code, "1010011 01010001 1010011", 2, [13])
+}
+
+// After this cut, five bits more or six fewer both put the first beam back in step.
+test "a beam that has passed a cut is met by one that starts after it" {
+  code = StreamCode.new(BlockCode.new(1))
+  sent = code.marker.bits + code.encode(bits("111 001 001 100 001 011").repeat(4))
+  capture = sent[..28] + sent
+  tallied = Tally.new(code.block, capture)
+  starts: [Size; 2] = [8, 36 + 20 * 11]
+  var first = Beam.new(code, tallied, starts[0], starts)
+  var second = Beam.new(code, tallied, starts[1], starts)
+  expect first.count_readings(20) == 2 and first.count_readings(30) == 1
+  expect second.count_readings(3) == 1 and first.meeting_with(second) is not none
 }
 
 test "a reading gets past a flipped bit in every marker" {

@@ -14,6 +14,7 @@ import ./slip { max_size_change }
 import ./span { Span }
 import ./stream { StreamCode }
 import ./tally { Tally }
+import ./trails { Reading, Trails }
 
 // A packet that passed its check. `slips` is how many its repairs stand for.
 pub data Sighting { content: Frame, span: Span, repairs: List<Repair>, slips: Int }
@@ -24,10 +25,10 @@ pub data Finder { code: read StreamCode, piece_size: PieceSize, capture: [Bool] 
 pub fn Finder.find(self) -> List<Sighting> {
   tallied = Tally.new(@code.block, @capture)
   starts = @starts_in(tallied)
-  var found = List<Sighting>()
+  var search = Trails.new(@code, @piece_size, tallied, starts), found = List<Sighting>()
   for start in starts {
-    rivals = starts[starts.partition_point(other => other < start + sync_word.size)..]
-    for sighting in take @sightings_at(tallied, start, rivals) {
+    for reading in take search.readings_from(start) {
+      sighting = @sighting_of(reading)
       if edit found.last() is some(last) and last.is_same_packet(sighting) {
         if sighting.slips < last.slips { last = sighting }
       } else {
@@ -45,19 +46,6 @@ fn Sighting.is_same_packet(self, later: Sighting) -> Bool {
   later.span.start < @span.start + @span.size() / 2 and later.content == @content
 }
 
-// Returns each reading that passes the check, of those whose first block starts here.
-fn Finder.sightings_at(self, tallied: Tally, start: Size, rivals: [Size]) -> List<Sighting> {
-  block_count = frame.block_count(@piece_size, @code.block.payload_size)
-  var search = Beam.new(@code, tallied, start, rivals), sightings = List<Sighting>()
-  for rank in 0..search.count_readings(block_count) {
-    search.trace(rank, block_count * @code.block.payload_size)
-    content = Frame.from_payload(search.payload.bytes, @piece_size) else continue
-    sightings.push(@sighting_of(content, search.traced_blocks()))
-  }
-
-  sightings
-}
-
 // Returns the places from which the sync word can be read, in order.
 fn Finder.starts_in(self, tallied: Tally) -> List<Size> {
   word = Packed.of(sync_word)
@@ -67,7 +55,8 @@ fn Finder.starts_in(self, tallied: Tally) -> List<Size> {
   })
 }
 
-fn Finder.sighting_of(self, take content: Frame, blocks: [Span]) -> Sighting {
+fn Finder.sighting_of(self, take reading: Reading) -> Sighting {
+  Reading { content, blocks } = take reading
   first = @outer_marker(blocks[0].start, :before)
   last = @outer_marker(blocks[blocks.size - 1].end, :after)
 
