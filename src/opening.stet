@@ -40,19 +40,32 @@ data Fit { at: Size, slips: Int }
 
 // Returns those places, in order.
 pub fn possible_starts(code: StreamCode, capture: [Bool]) -> List<Size> {
-  fits = Opening.of(code).fits_in(capture)
+  expected = Opening.of(code)
+  fits = expected.fits_in(capture)
   var starts = List<Size>()
   for index, fit in fits {
-    // Any fit has an echo on each side, with one more slip. One slip is always tried even so.
+    // Any fit has an echo on each side, with one more slip. One slip is always tried even so, and
+    // so is one flipped bit, which costs two.
     is_echo = [-1, 1].any(
       step => fits.get(index + step) is some(other)
         and other.at == fit.at + step
         and other.slips < fit.slips
     )
-    if fit.slips <= 1 or not is_echo { starts.push(fit.at) }
+    is_flip = fit.slips == 2 and expected.flips_to(capture[fit.at..]) == 1
+    if fit.slips <= 1 or is_flip or not is_echo { starts.push(fit.at) }
   }
 
   starts
+}
+
+// Counts the known bits that the first of these don't match.
+fn Opening.flips_to(self, received: [Bool]) -> Size {
+  var flips = 0
+  for at, known in @bits {
+    flips += Int(known is not none and received.get(at) != known)
+  }
+
+  flips
 }
 
 fn Opening.fits_in(self, capture: [Bool]) -> List<Fit> {
