@@ -36,6 +36,7 @@ pub type Beam {
   starts: [Size],
   cuts: List<Cut>,
   first_end: Size = 0,
+  next: Kind = :block,
 
   // For each block, the indexes of the cuts where it ends, cheapest first. A reading's *rank* is
   // its place among those.
@@ -60,16 +61,19 @@ pub fn Beam.block_count(self) -> Size { @layers.size }
 // About how far into the capture it has read.
 pub fn Beam.reach(self) -> Size { @cuts[@cuts.size - 1].at }
 
-// Reads on if need be, and returns how many readings there are of this many blocks.
-pub fn Beam.count_readings(edit self, block_count: Size) -> Size {
+// Reads on if need be, and returns how many readings there are of this many blocks. With a limit on
+// slips, it counts only those within it, and reads no further than they go.
+pub fn Beam.count_readings(edit self, block_count: Size, max_slips: Int? = none) -> Size {
   while @layers.size < block_count {
-    if not @layers.is_empty() { @advance(:marker) }
-    @advance(:block)
-    if @first_end == @cuts.size { return 0 }
-    @layers.push(Span { start: @first_end, end: @cuts.size })
+    if not (@cuts.get(@first_end) is some(best) and best.is_within(max_slips)) { return 0 }
+    @advance()
   }
 
-  @ends_of(block_count).size
+  @ends_of(block_count).count(end => end.is_within(max_slips))
+}
+
+fn Cut.is_within(self, max_slips: Int?) -> Bool {
+  if max_slips is some(limit) { @slips <= limit } else { true }
 }
 
 // Whether some reading's payload starts with these bits. Tiny blocks have many false starts, and
@@ -152,7 +156,8 @@ fn Beam.block_before(self, cut: Size) -> Span {
 
 type Kind = block | marker
 
-fn Beam.advance(edit self, kind: Kind) {
+fn Beam.advance(edit self) {
+  kind = replace(edit @next, if @next is :block { :marker } else { :block })
   sent_size = if kind is :block { @code.block.size() } else { @code.marker.size() }
   first = replace(edit @first_end, @cuts.size)
   for previous in first..@first_end {
@@ -171,6 +176,9 @@ fn Beam.advance(edit self, kind: Kind) {
   }
 
   @prune()
+  if kind is :block and @first_end < @cuts.size {
+    @layers.push(Span { start: @first_end, end: @cuts.size })
+  }
 }
 
 // Returns none for a block that can't be repaired, or for bits that aren't all in the capture.

@@ -16,6 +16,11 @@ import ./stream { StreamCode }
 import ./tally { Tally }
 import ./trails { Reading, Trails }
 
+// This many starts inside a found packet are nearly sure to be its own bytes, and following every
+// reading from each would be slow. They're still tried for one slip, or a flipped bit in a marker.
+const crowd_size = 5
+const max_slips_in_crowd = 2
+
 // A packet that passed its check. `slips` is how many its repairs stand for.
 pub data Sighting { content: Frame, span: Span, repairs: List<Repair>, slips: Int }
 
@@ -26,8 +31,10 @@ pub fn Finder.find(self) -> List<Sighting> {
   tallied = Tally.new(@code.block, @capture)
   starts = @starts_in(tallied)
   var search = Trails.new(@code, @piece_size, tallied, starts), found = List<Sighting>()
-  for start in starts {
-    for reading in take search.readings_from(start) {
+  for index, start in starts {
+    is_crowded = found.last() is some(outer) and @is_crowded_inside(outer.span, starts[index..])
+    max_slips: Int? = if is_crowded { max_slips_in_crowd } else { none }
+    for reading in take search.readings_from(start, max_slips) {
       sighting = @sighting_of(reading)
       if edit found.last() is some(last) and last.is_same_packet(sighting) {
         if sighting.slips < last.slips { last = sighting }
@@ -38,6 +45,14 @@ pub fn Finder.find(self) -> List<Sighting> {
   }
 
   found
+}
+
+// Whether the next few starts are all inside this packet. Those near its own start don't count,
+// since they may read it with fewer slips.
+fn Finder.is_crowded_inside(self, packet: Span, starts: [Size]) -> Bool {
+  starts.size >= crowd_size
+    and starts[0] >= packet.start + @code.marker.size() + sync_word.size
+    and starts[crowd_size - 1] < packet.end
 }
 
 // With a slip or two more, one packet can also be read from a nearby start, or to a nearby end. A

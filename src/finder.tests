@@ -1,10 +1,12 @@
 import random
 import ./block { BlockCode }
 import ./helpers {
-  all_slips, damaged, random_bits, random_bytes, random_fault, with_flipped, with_slip,
+  all_slips, damaged, random_bits, random_bytes, random_fault, with_dropped, with_flipped,
+  with_slip,
 }
 import ./packet { PacketCode }
 import ./slip { Slip }
+import ./spares { Share }
 
 fn usual_stream() -> StreamCode { StreamCode.new(BlockCode.new(64)) }
 
@@ -192,4 +194,27 @@ test "a flipped bit in every marker is repaired as in a stream, whatever is sent
   parts = code.decode(line[8..line.size - 8]).parts
   expect sightings(code, piece, line).size == 1
     or parts.any(part => part is :uncertain(block) and block.candidates.size > 1)
+}
+
+// The first packet ends with the second's header, so its check is the start of the second's piece.
+// The message's check doesn't matter to a finder.
+test "a packet is found though it starts inside another, among many sync words" {
+  code = StreamCode.new(BlockCode.new(8))
+  label = frame.Label { number: 7, length: 60, check: 9 }
+  pink = [u8(0xe4), 0xc2, 0xd0].repeat(20)
+  header = frame_bytes(label, pink)[..12]
+  first = frame_bytes(label, pink[..18] + header + pink[..30])
+  second = frame_bytes(label, first[42..] + pink[..26])
+  sent =
+    code.marker.bits + code.encode(bit_list.from_bytes(first[..30] + second)) + code.marker.bits
+
+  finder = Finder { code, piece_size: 60, capture: sent }
+  for capture in [sent, with_flipped(sent, 80 * 20 + 3), with_dropped(sent, 80 * 20 + 13)] {
+    expect (Finder { ..finder, capture }).find().map(found => "{found.span}")
+      == ["0..1528", "600..{capture.size}"]
+  }
+}
+
+fn frame_bytes(label: frame.Label, piece: [u8]) -> List<u8> {
+  Packed.of((Frame { label, share: Share { index: 0, bytes: piece } }).to_payload(8)).bytes
 }

@@ -35,9 +35,9 @@ pub fn Trails.new(
   Trails { code, piece_size, capture, starts }
 }
 
-// Returns the readings whose first block starts here, cheapest first. It's only fast if the starts
-// are tried in order.
-pub fn Trails.readings_from(edit self, start: Size) -> List<Reading> {
+// Returns the readings whose first block starts here, cheapest first, up to any limit on their
+// slips. It's only fast if the starts are tried in order.
+pub fn Trails.readings_from(edit self, start: Size, max_slips: Int?) -> List<Reading> {
   block_count = @block_count()
   @beams.retain(
     trail => trail.reach() > start and trail.block_count() < max_packets_in_trail * block_count
@@ -45,21 +45,21 @@ pub fn Trails.readings_from(edit self, start: Size) -> List<Reading> {
 
   var own = Beam.new(@code, @capture, start, @starts)
   for count in 1..block_count {
-    if own.count_readings(count) == 0 { break }
+    if own.count_readings(count, max_slips) == 0 { break }
     for index in 0..@beams.size {
       meeting = @beams[index].meeting_with(own) else continue
-      return @readings_along(index, meeting, edit own)
+      return @readings_along(index, meeting, edit own, max_slips)
     }
   }
 
-  readings = @readings_of(edit own)
+  readings = @readings_of(edit own, max_slips)
   @keep(own)
   readings
 }
 
-fn Trails.readings_of(self, edit own: Beam) -> List<Reading> {
+fn Trails.readings_of(self, edit own: Beam, max_slips: Int?) -> List<Reading> {
   var readings = List<Reading>()
-  for rank in 0..own.count_readings(@block_count()) {
+  for rank in 0..own.count_readings(@block_count(), max_slips) {
     own.trace(rank, @block_count() * @code.block.payload_size)
     content = Frame.from_payload(own.payload.bytes, @piece_size) else continue
     readings.push(Reading { content, blocks: own.traced_blocks() })
@@ -74,13 +74,14 @@ fn Trails.readings_along(
   index: Size,
   meeting: Meeting,
   edit own: Beam,
+  max_slips: Int?,
 ) -> List<Reading> {
   per_block = @code.block.payload_size
   end = meeting.block_count + @block_count() - own.block_count()
   edit trail = @beams[index]
 
   var readings = List<Reading>()
-  for rank in 0..trail.count_readings(end) {
+  for rank in 0..trail.count_readings(end, max_slips.map(limit => limit + meeting.extra_slips)) {
     trail.trace(rank, end * per_block)
     own.trace(trail.traced_rank(meeting.block_count), own.block_count() * per_block)
     var payload = copy own.payload

@@ -28,6 +28,7 @@ test "each start gets the readings that it would get if it were tried alone" (se
   var together = Trails.new(code, piece.size, tallied, starts)
   for start in starts {
     var alone = Trails.new(code, piece.size, tallied, starts)
-    expect together.readings_from(start) == alone.readings_from(start)
+    max_slips: Int? = if rng.below(2) == 0 { 2 } else { none }
+    expect together.readings_from(start, max_slips) == alone.readings_from(start, max_slips)
   }
 }
