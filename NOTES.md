@@ -11,11 +11,12 @@
 8. Intact rows cost me only the blocks that they contradict, and none if nothing else in the report is in doubt.
 9. A delivered message is exactly one that was sent with that number, short of a chance match in the checks.
 10. If as many of a message's different packets as it has pieces arrive with one slip at most in each, I get it, whatever else is in the capture, short of too many *false* packets. Those pass their own check and carry the message's number, length and check, but aren't its packets. The receiver tries 1,024 choices of packets, which always gets past one false packet, and past more if the message is short. Beyond that, the message may be reported as corrupt.
-11. A packet that arrives with one slip at most is always found, whatever it holds and whatever is around it. One that fails its check never is.
+11. A packet that arrives with one slip at most, or whose only damage is one flipped bit in a marker, is always found, whatever it holds and whatever is around it. One that fails its check never is.
 12. A found packet's repairs turn its span's bits into the packet as it was sent, and an intact packet has none.
 13. A packet doesn't depend on the count of spares.
 14. Receiving packets never fails, whatever the capture's bits are.
 15. With 64-bit payloads and the default marker and remainder, `decode_either_way` gives me what was sent in an undamaged stream, with no repairs, whichever way round the wires are.
+16. With the default marker, receiving an undamaged message takes at most about five times as long as decoding the same bits as a stream, even if the message repeats.
 
 ## Other rules
 - Readings fit equally well when they cost the same. Costs are counted in slips, and a slip is one dropped or extra bit.
@@ -33,4 +34,5 @@
 - A marker needs both a 0 and a 1. The weak markers that README.md warns of are accepted.
 - A packet is found however damaged its first and last markers are. Its span takes in the bits that are the fewest slips from those markers, which may be no bits at all.
 - Found packets' spans can overlap, as when a dropout leaves two packets with one marker between them.
+- A packet that starts inside a found one, before four or more other places in that one that read as the sync word, is only found if its blocks and the markers between them need two slips at most.
 - A packet that a delivered message wouldn't have been sent in isn't listed with it, even if it has that message's number, length and check. It counts as another message's.
