@@ -57,7 +57,7 @@ fn receives_every_pattern_in_time() -> Bool {
   for payload_size in [65_519, 32_896, 16_369, 4083, 1013, 256, 120, 64, 24, 20, 10, 8, 4, 2, 1] {
     for piece_size in [32, 4096] {
       for pattern in patterns {
-        bytes = repeated(edit rng, pattern, min(16 * piece_size, 8192))
+        bytes = repeated(edit rng, pattern, min(250 * piece_size, 8192))
         if not is_received_in_time(payload_size, piece_size, bytes) { return false }
       }
     }
