@@ -196,25 +196,41 @@ test "a flipped bit in every marker is repaired as in a stream, whatever is sent
     or parts.any(part => part is :uncertain(block) and block.candidates.size > 1)
 }
 
-// The first packet ends with the second's header, so its check is the start of the second's piece.
-// The message's check doesn't matter to a finder.
-test "a packet is found though it starts inside another, among many sync words" {
-  code = StreamCode.new(BlockCode.new(8))
+// Returns two packets of 60-byte pieces that are full of sync words, one starting inside the other.
+// The first holds the second's header, so its check is part of the second's piece. The message's
+// check doesn't matter to a finder.
+fn overlapping_packets(code: StreamCode) -> List<Bool> {
   label = frame.Label { number: 7, length: 60, check: 9 }
   pink = [u8(0xe4), 0xc2, 0xd0].repeat(20)
   header = frame_bytes(label, pink)[..12]
   first = frame_bytes(label, pink[..18] + header + pink[..30])
   second = frame_bytes(label, first[42..] + pink[..26])
-  sent =
-    code.marker.bits + code.encode(bit_list.from_bytes(first[..30] + second)) + code.marker.bits
-
-  finder = Finder { code, piece_size: 60, capture: sent }
-  for capture in [sent, with_flipped(sent, 80 * 20 + 3), with_dropped(sent, 80 * 20 + 13)] {
-    expect (Finder { ..finder, capture }).find().map(found => "{found.span}")
-      == ["0..1528", "600..{capture.size}"]
-  }
+  code.marker.bits + code.encode(bit_list.from_bytes(first[..30] + second)) + code.marker.bits
 }
 
 fn frame_bytes(label: frame.Label, piece: [u8]) -> List<u8> {
   Packed.of((Frame { label, share: Share { index: 0, bytes: piece } }).to_payload(8)).bytes
+}
+
+fn spans_found(code: StreamCode, capture: [Bool]) -> List<Text> {
+  (Finder { code, piece_size: 60, capture }).find().map(found => "{found.span}")
+}
+
+test "a packet is found though it starts inside another, among many sync words" {
+  code = StreamCode.new(BlockCode.new(8))
+  sent = overlapping_packets(code)
+  for capture in [sent, with_flipped(sent, 80 * 20 + 3), with_dropped(sent, 80 * 20 + 13)] {
+    expect spans_found(code, capture) == ["0..1528", "600..{capture.size}"]
+  }
+}
+
+test "a packet that starts in a crowd survives two slips, and a third only if it's alone" {
+  code = StreamCode.new(BlockCode.new(8))
+  sent = overlapping_packets(code)
+  two_slips = sent[..1613] + sent[1614..1713] + sent[1714..]
+  three_slips = sent[..1613] + sent[1614..1713] + sent[1714..1813] + sent[1814..]
+  expect sent.size == 2128
+  expect spans_found(code, two_slips) == ["0..1528", "600..2126"]
+  expect spans_found(code, three_slips) == ["0..1528"]
+  expect spans_found(code, three_slips[600..]) == ["0..1525"]
 }

@@ -3,7 +3,7 @@ import random
 import sha256
 import ./bit_list
 import ./block { BlockCode }
-import ./helpers { random_bits, random_bytes }
+import ./helpers { random_bits, random_bytes, with_all_flipped }
 import ./reception { Delivery, FoundPacket, Message, Outcome }
 import ./span { Span }
 
@@ -137,6 +137,24 @@ test "an empty capture has nothing in it, and noise is one stretch" {
     == Reception { messages: [], leftovers: [Span { start: 0, end: 1_000_000 }] }
 }
 
+test "a packet whose outer markers are flipped takes in the bits that are nearest to a marker" {
+  sent = usual_code().encode("Meet me at nine.", 7)[0]
+  capture = with_all_flipped(sent[..8]) + sent[8..474] + with_all_flipped(sent[474..])
+  received = usual_code().decode(capture)
+  expect outcomes(received) == [delivered("Meet me at nine.")]
+  expect received.messages[0].packets is [found]
+    and "{found.span}" == "3..480"
+    and "{found.repairs}" == "[garbled marker at bits 3..8, garbled marker at bits 474..480]"
+  expect "{received.leftovers}" == "[0..3, 480..482]"
+}
+
+test "packets are all left over if every bit is flipped, or another piece size is expected" {
+  sent = usual_code().encode("Meet me at nine.", 7).flatten()
+  nothing = Reception { messages: [], leftovers: [Span { start: 0, end: 1446 }] }
+  expect usual_code().decode(with_all_flipped(sent)) == nothing
+  expect PacketCode.new(usual_stream(), each(31, 33)).decode(sent) == nothing
+}
+
 test "two messages with one number are kept apart, though each ends with its own CRC-32" {
   code = usual_code()
   first = concat(["a".repeat(60), u32(0x29bd981f).be_bytes()])
@@ -192,6 +210,21 @@ test "a short message gets past a false packet for each of its own" {
   capture = List.filled_by(6, index => false_packet(code, hundred_bytes, u8(index)))
     + code.encode(hundred_bytes, 7)
   expect outcomes(code.decode(capture.flatten())) == [:corrupt, delivered(hundred_bytes)]
+}
+
+test "a message of eight pieces gets past four false packets that come first, but not five" {
+  code = usual_code()
+  bytes = List.filled_by(256, at => u8(at))
+  sent = code.encode(bytes, 7, spares: 0)
+  false_packets = List.filled_by(5, index => false_packet(code, bytes, u8(index)))
+
+  after_four = code.decode((false_packets[..4] + sent).flatten())
+  expect outcomes(after_four) == [:incomplete(4), delivered(bytes)]
+  expect after_four.messages.map(message => message.packets.size) == [4, 8]
+
+  expect code.decode((false_packets + sent).flatten()).messages is [message]
+    and message.outcome == :corrupt
+    and message.packets.size == 13
 }
 
 // A search found these two, which have the same check when their number is 7.

@@ -178,3 +178,19 @@ test "one flipped bit can cost plain decoding nearly every block too" {
   parts = code.decode(with_flipped(code.encode_bytes("ka".repeat(800)), 2)).parts
   expect parts.size == 201 and parts.count(part => part is :uncertain(_)) == 200
 }
+
+fn candidates_of(part: Part) -> List<Text> {
+  if part is :uncertain(found) { found.candidates.map(hex) } else { [] }
+}
+
+test "a block that reads both ways up lists the payload of the way that won first" {
+  code = code_for(64)
+  sent = code.encode_bytes("25".repeat(200))
+  for part in code.decode_either_way(sent[33..sent.size - 82]).report.parts[2..49] {
+    expect candidates_of(part) == ["c5979559e37159f1", "3235323532353235"]
+  }
+
+  for part in code.decode_either_way(with_flipped(sent, 2)).report.parts[1..50] {
+    expect candidates_of(part) == ["3235323532353235", "c5979559e37159f1"]
+  }
+}

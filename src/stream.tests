@@ -345,3 +345,17 @@ test "a stream that isn't a message of bytes is refused" {
   expect code.bytes_of(code.decode(sent)) fails BadPadding {}
   expect code.bytes_of(code.decode(bits("1000100"))) fails Ambiguous { .. }
 }
+
+test "a dropout of one whole block and its marker goes unnoticed" {
+  code = StreamCode.new(BlockCode.new(64))
+  sent = code.encode_bytes("Pay 100 to Alice and 900 to Bob.")
+  decoded = code.decode(sent[..79] + sent[2 * 79..])
+  expect code.bytes_of(decoded) == "Pay 100  and 900 to Bob.".bytes and decoded.repairs.is_empty()
+}
+
+// In UTF-8, À is C3 80, and 80 is what padding looks like.
+test "a stream that's cut short is accepted if its last block ends as padding does" {
+  code = StreamCode.new(BlockCode.new(64))
+  sent = code.encode_bytes("Voila À bientot")
+  expect code.bytes_of(code.decode(sent[..71])) == concat(["Voila ", [0xc3]])
+}

@@ -1,8 +1,9 @@
 import random
+import ./bit_list
 import ./block { BlockCode }
 import ./helpers {
   Fault, all_slips, all_words, bits, damaged, edit_distance, random_bits, random_fault,
-  with_all_flipped, with_dropped, with_extra, with_slip,
+  with_all_flipped, with_dropped, with_extra, with_flipped, with_slip,
 }
 import ./model { best_of, payload_of }
 import ./model_report { Model }
@@ -91,6 +92,19 @@ test "a lone block with a slip is uncertain just when it can be repaired both wa
   }
 
   expect 10 <= ties <= 90
+}
+
+test "a lone block with a flipped bit can pass for an intact one that's inverted" {
+  code = code_for(64)
+  received = with_flipped(code.encode_bytes("accepts"), 33)
+  span = Span { start: 0, end: 71 }
+  expect code.decode(received).parts == [:uncertain(UncertainBlock { span, candidates: [] })]
+
+  payload = bit_list.from_bytes([0x9e, 0x9c, 0x9c, 0x8a, 0x8f, 0x8b, 0x8c, 0x7f])
+  expect code.decode_either_way(received) == EitherWay {
+    report: Report { parts: [:certain(CertainBlock { span, payload })], repairs: [] },
+    is_inverted: true,
+  }
 }
 
 test "a lone block that's intact both ways up is uncertain, and a marker settles it" {
