@@ -1,5 +1,5 @@
 import random
-import ./helpers { all_slips, all_words, bits, random_bits, remainder_of }
+import ./helpers { all_slips, all_words, bits, random_bits, remainder_of, with_flipped }
 
 expect [1, 4, 5, 57, 58, 64].map(size => BlockCode.new(size).size()) == [3, 7, 9, 63, 65, 71]
 expect BlockCode.new(1 << 31).size() == (1 << 31) + 32
@@ -53,9 +53,7 @@ test "every slip in a larger block is repaired and reported" {
 test "one flipped bit is refused" (payload: [Bool; 20]) {
   code = BlockCode.new(20)
   for at in 0..code.size() {
-    var received = code.encode(payload)
-    received[at] = not received[at]
-    expect code.decode(received) fails Unrepairable {}
+    expect code.decode(with_flipped(code.encode(payload), at)) fails Unrepairable {}
   }
 }
 

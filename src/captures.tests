@@ -1,16 +1,9 @@
 // What's delivered from captures that are damaged, shuffled or mixed.
 import random
-import ./block { BlockCode }
-import ./helpers { random_bits, random_bytes, with_slip }
+import ./fixtures { code_for, hundred_bytes, usual_packet_code }
+import ./helpers { random_bits, random_bytes, with_flipped, with_slip }
 import ./packet { PacketCode }
 import ./reception { Delivery, Outcome }
-import ./stream { StreamCode }
-
-const hundred_bytes: List<u8> = List.filled_by(100, at => u8(at))
-
-fn code_for(payload_size: Size, piece_size: Size = 32) -> PacketCode {
-  PacketCode.new(StreamCode.new(BlockCode.new(payload_size)), piece_size)
-}
 
 fn delivers_hundred_bytes(code: PacketCode, capture: [Bool]) -> Bool {
   code.decode(capture).messages is [message]
@@ -21,17 +14,17 @@ fn delivers_hundred_bytes(code: PacketCode, capture: [Bool]) -> Bool {
 // test/damaged_packets.stet tries these at every bit.
 test "two spares make up for a flipped bit, a dropout or a burst of noise" (seed: Int) {
   var rng = random.new(seed)
-  code = code_for(64)
+  code = usual_packet_code()
   sent = code.encode(hundred_bytes, 7).flatten()
   at = rng.below(sent.size - 299)
-  expect delivers_hundred_bytes(code, sent[..at] + [not sent[at]] + sent[at + 1..])
+  expect delivers_hundred_bytes(code, with_flipped(sent, at))
   expect delivers_hundred_bytes(code, sent[..at] + sent[at + 79..])
   expect delivers_hundred_bytes(code, sent[..at] + sent[at + 300..])
   expect delivers_hundred_bytes(code, sent[..at] + random_bits(edit rng, 300) + sent[at + 300..])
 }
 
 test "a message is delivered though every 100th bit is dropped" {
-  code = code_for(64)
+  code = usual_packet_code()
   var line = code.encode(hundred_bytes, 7).flatten()
   first = each(0..100)
   for at in reverse 0..line.size {
@@ -43,7 +36,7 @@ test "a message is delivered though every 100th bit is dropped" {
 
 test "a message that repeats survives a slip in each packet, and noise around them" (seed: Int) {
   var rng = random.new(seed)
-  code = code_for(32)
+  code = PacketCode.new(code_for(32))
   fives = "5".repeat(400)
   packets = code.encode(fives, 7, spares: 0)
   expect packets.size == 13
@@ -83,7 +76,7 @@ fn entries_for(arrived: [Sent], piece_size: Size) -> List<Entry> {
 test "packets that are lost, repeated, shuffled and slipped give what the model says" (seed: Int) {
   var rng = random.new(seed)
   piece_size = 1 + rng.below(4)
-  code = code_for(1 + rng.below(200), piece_size)
+  code = PacketCode.new(code_for(1 + rng.below(200)), piece_size)
 
   // With so few numbers and bytes, messages often have some of them in common.
   var all = List<Sent>()

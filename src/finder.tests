@@ -1,33 +1,16 @@
 import random
 import ./block { BlockCode }
+import ./fixtures { usual_stream, with_repairs_made }
 import ./helpers {
   all_slips, damaged, random_bits, random_bytes, random_fault, with_dropped, with_flipped,
   with_slip,
 }
 import ./packet { PacketCode }
-import ./slip { Slip }
 import ./spares { Share }
-
-fn usual_stream() -> StreamCode { StreamCode.new(BlockCode.new(64)) }
 
 // The only packet of a message that has one piece.
 fn packet_for(code: StreamCode, piece: [u8]) -> List<Bool> {
   PacketCode.new(code, piece.size).encode(piece, 7, spares: 0)[0]
-}
-
-// Makes a packet's repairs, starting with the last so that the others' indexes stay right.
-fn mended(code: StreamCode, capture: [Bool], found: Sighting) -> List<Bool> {
-  start = found.span.start
-  var bits = copy capture[start..found.span.end]
-  for repair in reverse found.repairs {
-    bits = match repair {
-      :in_block(one) | :in_marker(one) => (Slip { ..one, at: one.at - start }).undo(bits)
-      :garbled_marker(extent) =>
-        bits[..extent.start - start] + code.marker.bits + bits[extent.end - start..]
-    }
-  }
-
-  bits
 }
 
 // Finds a capture's packets, which all have to be the one for this piece once they're repaired.
@@ -35,7 +18,7 @@ fn sightings(code: StreamCode, piece: [u8], capture: [Bool]) -> List<Sighting> {
   all = (Finder { code, piece_size: piece.size, capture }).find()
   for found in all {
     expect found.content.share.bytes == piece
-    expect mended(code, capture, found) == packet_for(code, piece)
+    expect with_repairs_made(code, capture, found.span, found.repairs) == packet_for(code, piece)
   }
 
   all
@@ -117,13 +100,11 @@ test "a slip in every block is repaired, in the middle of noise" (seed: Int) {
 
 test "a flipped bit is repaired in a marker, and loses the packet in a block" {
   code = usual_stream()
-  var line = packet_for(code, "5")
-  line[82] = not line[82]
+  line = with_flipped(packet_for(code, "5"), 82)
   expect sightings(code, "5", line).map(found => found.repairs)
     == [[:garbled_marker(Span { start: 79, end: 87 })]]
 
-  line[120] = not line[120]
-  expect sightings(code, "5", line).is_empty()
+  expect sightings(code, "5", with_flipped(line, 120)).is_empty()
 }
 
 test "packets are found though they share a marker, or the capture misses their outer ones" {
@@ -150,7 +131,7 @@ test "a packet that holds the sync word survives a flipped bit in any marker" {
   line = with_flipped(sent, 79 * each(0..7) + each(0..8))
   expect sent.size == 482
     and (Finder { code, piece_size: 32, capture: line }).find() is [found]
-    and mended(code, line, found) == sent
+    and with_repairs_made(code, line, found.span, found.repairs) == sent
   expect sender.decode(line).messages is [message]
     and message.outcome is :delivered(delivery)
     and delivery.bytes == pink

@@ -1,3 +1,4 @@
+import ./helpers { with_flipped }
 import ./packed { Packed }
 
 fn read_back(payload: [Bool]) -> Frame? { Frame.from_payload(Packed.of(payload).bytes, 3) }
@@ -17,9 +18,7 @@ test "a frame reads back as it was written" (number: u16, check: u32, bytes: [u8
 
 test "a frame is refused if any bit is flipped, even in its padding" {
   payload = frame_with(3, 0).to_payload(64)
-  for at in 0..payload.size {
-    expect read_back(payload[..at] + [not payload[at]] + payload[at + 1..]) is none
-  }
+  for at in 0..payload.size { expect read_back(with_flipped(payload, at)) is none }
 }
 
 test "a frame that no sender would write is refused, though it passes its check" {

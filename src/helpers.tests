@@ -88,7 +88,7 @@ pub fn damaged(sent: [Bool], faults: [Fault]) -> List<Bool> {
     match fault {
       :drop(at) => word = with_dropped(word, Int(at) % size)
       :add(at, bit) => word = with_extra(word, Int(at) % (size + 1), bit)
-      :flip(at) => word[Int(at) % size] = not word[Int(at) % size]
+      :flip(at) => word = with_flipped(word, Int(at) % size)
       :cut(at, count) => word.remove_range(Int(at) % size, min(Int(at) % size + count % 16, size))
       :splice(at, noise) => word = word[..Int(at) % size] + noise + word[Int(at) % size..]
     }

@@ -1,8 +1,7 @@
 import random
 import ./block { BlockCode }
+import ./fixtures { code_for }
 import ./helpers { damaged, random_bits, random_fault, with_flipped }
-
-fn code_for(payload_size: Size) -> StreamCode { StreamCode.new(BlockCode.new(payload_size)) }
 
 test "a large block's opening is the sync word, around its check bits" {
   opening = Opening.of(code_for(each(21, 64, 1 << 31)))

@@ -2,16 +2,10 @@ import codec
 import random
 import sha256
 import ./bit_list
-import ./block { BlockCode }
+import ./fixtures { hundred_bytes, usual_packet_code, usual_stream }
 import ./helpers { random_bits, random_bytes, with_all_flipped }
 import ./reception { Delivery, FoundPacket, Message, Outcome }
 import ./span { Span }
-
-const hundred_bytes: List<u8> = List.filled_by(100, at => u8(at))
-
-fn usual_stream() -> StreamCode { StreamCode.new(BlockCode.new(64)) }
-
-fn usual_code() -> PacketCode { PacketCode.new(usual_stream()) }
 
 fn delivered(bytes: [u8], rebuilt: [Size] = []) -> Outcome {
   :delivered(Delivery { bytes, rebuilt })
@@ -23,21 +17,22 @@ fn outcomes(received: Reception) -> List<Outcome> {
 
 // Receives some of the hundred bytes' packets, back to back.
 fn receive_indexes(indexes: [Size]) -> Reception {
-  code = usual_code()
+  code = usual_packet_code()
   packets = code.encode(hundred_bytes, 7, spares: 5)
   code.decode(indexes.flat_map(index => packets[index]))
 }
 
 test "a hundred bytes give four pieces and two spares, and more spares leave those alone" {
-  packets = usual_code().encode(hundred_bytes, 7)
+  packets = usual_packet_code().encode(hundred_bytes, 7)
   expect packets.map(bits => bits.size) == [482; 6]
 
-  more = usual_code().encode(hundred_bytes, 7, spares: 5)
+  more = usual_packet_code().encode(hundred_bytes, 7, spares: 5)
   expect more.size == 9 and more[..6] == packets
 }
 
 test "a message has as few pieces as hold it, and an empty one has one" {
-  counts = [0, 1, 32, 33, 64].map(size => usual_code().encode(hundred_bytes[..size], 0, 0).size)
+  counts =
+    [0, 1, 32, 33, 64].map(size => usual_packet_code().encode(hundred_bytes[..size], 0, 0).size)
   expect counts == [1, 1, 1, 2, 2]
 }
 
@@ -58,13 +53,13 @@ test "packets have the layout that README.md gives" {
     "e4c2d00005000703e3b6aa9321cad8d8b3c2d04900000000",
   ]
 
-  line = bit_list.to_text(usual_code().encode(hundred_bytes, 7, spares: 251).flatten())
+  line = bit_list.to_text(usual_packet_code().encode(hundred_bytes, 7, spares: 251).flatten())
   expect codec.hex(sha256.sha256(line))
     == "8c1a082406df09581b192a84a2298ba84e7412e8f4cc7785c3a85e88b21e47eb"
 }
 
 test "a message has 255 packets at most" {
-  code = usual_code()
+  code = usual_packet_code()
   expect code.encode("x".repeat(8096), 0).size == 255
   expect code.encode("x".repeat(8097), 0) fails :too_many_packets
   expect code.encode("x".repeat(8097), 0, spares: 1).size == 255
@@ -75,8 +70,8 @@ test "a message has 255 packets at most" {
 }
 
 test "a number, a count of spares or a piece size that's out of range is refused" {
-  expect usual_code().encode("", each(-1, 65_536)) fails :number_out_of_range
-  expect usual_code().encode("", 0, spares: -1) fails :negative_spares
+  expect usual_packet_code().encode("", each(-1, 65_536)) fails :number_out_of_range
+  expect usual_packet_code().encode("", 0, spares: -1) fails :negative_spares
   expect PacketCode.new(usual_stream(), each(0, 4097)) fails :piece_size_out_of_range
   expect PacketCode.new(usual_stream(), each(1, 4096)).encode("", 65_535).size == 3
 }
@@ -111,7 +106,7 @@ test "a repeat is listed, but doesn't count as another packet" {
 }
 
 test "idle fill and part of a packet are left over, among two messages' packets" {
-  code = usual_code()
+  code = usual_packet_code()
   packets = code.encode(hundred_bytes, 7)
   empty = code.encode("", 65_535)
   received = code.decode(
@@ -130,17 +125,17 @@ test "idle fill and part of a packet are left over, among two messages' packets"
 }
 
 test "an empty capture has nothing in it, and noise is one stretch" {
-  expect usual_code().decode([]) == Reception { messages: [], leftovers: [] }
+  expect usual_packet_code().decode([]) == Reception { messages: [], leftovers: [] }
 
   var rng = random.new(1)
-  expect usual_code().decode(random_bits(edit rng, 1_000_000))
+  expect usual_packet_code().decode(random_bits(edit rng, 1_000_000))
     == Reception { messages: [], leftovers: [Span { start: 0, end: 1_000_000 }] }
 }
 
 test "a packet whose outer markers are flipped takes in the bits that are nearest to a marker" {
-  sent = usual_code().encode("Meet me at nine.", 7)[0]
+  sent = usual_packet_code().encode("Meet me at nine.", 7)[0]
   capture = with_all_flipped(sent[..8]) + sent[8..474] + with_all_flipped(sent[474..])
-  received = usual_code().decode(capture)
+  received = usual_packet_code().decode(capture)
   expect outcomes(received) == [delivered("Meet me at nine.")]
   expect received.messages[0].packets is [found]
     and "{found.span}" == "3..480"
@@ -149,14 +144,14 @@ test "a packet whose outer markers are flipped takes in the bits that are neares
 }
 
 test "packets are all left over if every bit is flipped, or another piece size is expected" {
-  sent = usual_code().encode("Meet me at nine.", 7).flatten()
+  sent = usual_packet_code().encode("Meet me at nine.", 7).flatten()
   nothing = Reception { messages: [], leftovers: [Span { start: 0, end: 1446 }] }
-  expect usual_code().decode(with_all_flipped(sent)) == nothing
+  expect usual_packet_code().decode(with_all_flipped(sent)) == nothing
   expect PacketCode.new(usual_stream(), each(31, 33)).decode(sent) == nothing
 }
 
 test "two messages with one number are kept apart, though each ends with its own CRC-32" {
-  code = usual_code()
+  code = usual_packet_code()
   first = concat(["a".repeat(60), u32(0x29bd981f).be_bytes()])
   second = concat(["b".repeat(60), u32(0x8899a9a1).be_bytes()])
   a = code.encode(first, 7)
@@ -166,7 +161,7 @@ test "two messages with one number are kept apart, though each ends with its own
 }
 
 test "the same bytes are one message with one number, and two with two" {
-  code = usual_code()
+  code = usual_packet_code()
   capture = [1, 2, 1].flat_map(number => code.encode("same", number).flatten())
   expect code.decode(capture).messages.map(message => (message.number, message.packets.size))
     == [(1, 6), (2, 3)]
@@ -175,8 +170,8 @@ test "the same bytes are one message with one number, and two with two" {
 test "the last 253 of 255 packets deliver 8,096 bytes" {
   var rng = random.new(1)
   message = random_bytes(edit rng, 8096)
-  capture = usual_code().encode(message, 0)[2..].flatten()
-  expect outcomes(usual_code().decode(capture)) == [delivered(message, [0, 1])]
+  capture = usual_packet_code().encode(message, 0)[2..].flatten()
+  expect outcomes(usual_packet_code().decode(capture)) == [delivered(message, [0, 1])]
 }
 
 // This passes its own check and has the message's label, but isn't one of its packets.
@@ -186,7 +181,7 @@ fn false_packet(code: PacketCode, message: [u8], index: u8) -> List<Bool> {
 }
 
 test "a message is corrupt if it takes a false packet to make enough" {
-  code = usual_code()
+  code = usual_packet_code()
   capture =
     code.encode(hundred_bytes, 7)[1..4].flatten() + false_packet(code, hundred_bytes, each(0, 5))
   expect code.decode(capture).messages is [message]
@@ -195,7 +190,7 @@ test "a message is corrupt if it takes a false packet to make enough" {
 }
 
 test "a false packet doesn't cost a message that has enough of its own, wherever it comes" {
-  code = usual_code()
+  code = usual_packet_code()
   var packets = copy code.encode(hundred_bytes, 7)[1..5]
   at = each(0..=4)
   packets.insert(at, false_packet(code, hundred_bytes, each(0, 1, 4, 200)))
@@ -206,14 +201,14 @@ test "a false packet doesn't cost a message that has enough of its own, wherever
 }
 
 test "a short message gets past a false packet for each of its own" {
-  code = usual_code()
+  code = usual_packet_code()
   capture = List.filled_by(6, index => false_packet(code, hundred_bytes, u8(index)))
     + code.encode(hundred_bytes, 7)
   expect outcomes(code.decode(capture.flatten())) == [:corrupt, delivered(hundred_bytes)]
 }
 
 test "a message of eight pieces gets past four false packets that come first, but not five" {
-  code = usual_code()
+  code = usual_packet_code()
   bytes = List.filled_by(256, at => u8(at))
   sent = code.encode(bytes, 7, spares: 0)
   false_packets = List.filled_by(5, index => false_packet(code, bytes, u8(index)))
@@ -234,7 +229,7 @@ const second_twin = "Reading 064443"
 expect Label.of(first_twin, 7) == Label.of(second_twin, 7)
 
 test "two messages are both delivered, in order, though their labels match" {
-  code = usual_code()
+  code = usual_packet_code()
   sent = [first_twin, "between", second_twin]
   capture = sent.flat_map(message => code.encode(message, 7).flatten())
   expect outcomes(code.decode(capture)) == sent.map(message => delivered(message))

@@ -1,13 +1,11 @@
 // What can be salvaged of payloads that repeat, and so may read just as well from another bit.
 import codec
 import ./bit_list
-import ./block { BlockCode }
+import ./fixtures { code_for }
 import ./helpers { with_all_flipped, with_dropped, with_flipped }
 import ./report { Ambiguous, Part }
 import ./span { Span }
 import ./stream { StreamCode }
-
-fn code_for(payload_size: Size) -> StreamCode { StreamCode.new(BlockCode.new(payload_size)) }
 
 fn hex(payload: [Bool]) -> Text {
   codec.hex(bit_list.to_bytes(payload) else panic("these blocks hold whole bytes"))

@@ -1,5 +1,6 @@
 import random
 import sim
+import ./fixtures { with_repairs_made }
 import ./helpers {
   Fault, all_slips, bits, damaged, edit_distance, random_bits, with_dropped, with_extra,
 }
@@ -19,16 +20,11 @@ test "a payload that doesn't fill its last block is refused" {
   expect small_code().encode(bits("1011 0")) fails WrongPayloadSize { size: 5, per_block: 4 }
 }
 
-fn with_repairs_made(received: [Bool], decoded: Report) -> List<Bool> {
-  var mended = copy received
-  for repair in reverse decoded.repairs {
-    match repair {
-      :in_block(found) | :in_marker(found) => mended = found.undo(mended)
-      :garbled_marker(_) => panic("these tests only make single slips")
-    }
-  }
-
-  mended
+// Whether each repair is a single slip, and making them all gives what was sent.
+fn undoes_slips(code: StreamCode, decoded: Report, received: [Bool], sent: [Bool]) -> Bool {
+  whole = Span { start: 0, end: received.size }
+  decoded.repairs.all(repair => repair is not :garbled_marker(_))
+    and with_repairs_made(code, received, whole, decoded.repairs) == sent
 }
 
 test "an undamaged stream needs no repairs" (blocks: List<[Bool; 4]>) {
@@ -69,7 +65,7 @@ test "one slip anywhere in a stream is repaired and reported" (payload: [Bool; 1
   for received in Set.of(all_slips(sent)) {
     decoded = code.decode(received)
     expect decoded.payload() == payload
-    expect decoded.repairs.size == 1 and with_repairs_made(received, decoded) == sent
+    expect decoded.repairs.size == 1 and undoes_slips(code, decoded, received, sent)
   }
 }
 
@@ -99,7 +95,7 @@ test "one slip is repaired whatever the marker and the remainder" (
   }
 
   decoded = code.decode(received)
-  expect code.bytes_of(decoded) == message[..] and with_repairs_made(received, decoded) == sent
+  expect code.bytes_of(decoded) == message[..] and undoes_slips(code, decoded, received, sent)
 }
 
 // No claim says this, and a report that left out a block would give a short payload with no error.
@@ -167,7 +163,7 @@ test "a slip in every block is repaired, however far the stream drifts" {
 
   decoded = code.decode(received)
   expect decoded.payload() == payload
-  expect decoded.repairs.size == 300 and with_repairs_made(received, decoded) == sent
+  expect decoded.repairs.size == 300 and undoes_slips(code, decoded, received, sent)
 }
 
 test "a flipped bit in a marker is reported, and costs no payload" {

@@ -1,6 +1,7 @@
 import random
 import ./bit_list
 import ./block { BlockCode }
+import ./fixtures { code_for }
 import ./helpers {
   Fault, all_slips, all_words, bits, damaged, edit_distance, random_bits, random_fault,
   with_all_flipped, with_dropped, with_extra, with_flipped, with_slip,
@@ -9,8 +10,6 @@ import ./model { best_of, payload_of }
 import ./model_report { Model }
 import ./report { Ambiguous, CertainBlock }
 import ./stream { StreamCode }
-
-fn code_for(payload_size: Size) -> StreamCode { StreamCode.new(BlockCode.new(payload_size)) }
 
 fn certain(payload: Str, start: Size, end: Size) -> Part {
   :certain(CertainBlock { span: Span { start, end }, payload: bits(payload) })
