@@ -1,26 +1,7 @@
 // Damages packets in more places than the tests have time for.
 import dropbits { BlockCode, PacketCode, StreamCode }
 import random
-
-const marker_size = 8
-
-fn random_bytes(edit rng: random.Rng, size: Size) -> List<u8> {
-  List.filled_by(size, _ => u8(rng.below(256)))
-}
-
-// Drops or doubles bits at random.
-fn slipped(edit rng: random.Rng, sent: [Bool], bits_per_slip: Size) -> List<Bool> {
-  var line = List<Bool>()
-  for bit in sent {
-    match rng.below(2 * bits_per_slip) {
-      0 => {}
-      1 => line.extend([bit, bit])
-      else => line.push(bit)
-    }
-  }
-
-  line
-}
+import ./helpers { marker_size, random_bytes, slipped }
 
 fn survives_damage_at_every_bit() -> Bool {
   code = PacketCode.new(StreamCode.new(BlockCode.new(64)))

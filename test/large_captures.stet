@@ -2,6 +2,7 @@
 // here, it would never end if looking for rows took a block's work at each bit.
 import dropbits { BlockCode, Report, StreamCode, bytes_to_bits }
 import random
+import ./helpers { random_bytes }
 
 const message_size = 2 << 20
 const bits_missed = 20
@@ -10,7 +11,7 @@ const bits_missed = 20
 fn salvages_random_payload(payload_size: Size) -> Bool {
   code = StreamCode.new(BlockCode.new(payload_size), "001")
   var rng = random.new(payload_size)
-  payload = bytes_to_bits(List.filled_by(message_size, _ => u8(rng.below(256))))
+  payload = bytes_to_bits(random_bytes(edit rng, message_size))
   parts = code.decode(code.encode(payload)[bits_missed..]).parts
   Console.print("{payload_size} random bits in a block: {parts.size} parts")
   parts is [:lost(_), :uncertain(_), ..]

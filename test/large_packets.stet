@@ -1,16 +1,16 @@
 // Sends the largest messages in the largest packets, and times the receiver.
 import dropbits { BlockCode, PacketCode, StreamCode }
 import random
+import ./helpers { marker_size, random_bytes }
 
 const piece_size = 4096
-const marker_size = 8
 
 // Sends 255 packets, and receives as few of the last ones as it can, with a slip in every block.
 fn survives(payload_size: Size, piece_count: Size) -> Bool {
   block = BlockCode.new(payload_size)
   code = PacketCode.new(StreamCode.new(block), piece_size)
   var rng = random.new(piece_count), capture = List<Bool>()
-  bytes = List.filled_by(piece_count * piece_size, _ => u8(rng.below(256)))
+  bytes = random_bytes(edit rng, piece_count * piece_size)
   spares = 255 - piece_count
   for sent in code.encode(bytes, 65_535, spares)[spares..] {
     capture.extend(sent[..marker_size])
@@ -46,7 +46,7 @@ fn keeps_up(payload_size: Size, size: Size? = none) -> Bool {
   stream = StreamCode.new(BlockCode.new(payload_size))
   code = PacketCode.new(stream, piece_size)
   var rng = random.new(payload_size)
-  packets = code.encode(List.filled_by(255 * piece_size, _ => u8(rng.below(256))), 0, spares: 0)
+  packets = code.encode(random_bytes(edit rng, 255 * piece_size), 0, spares: 0)
   capture = packets.flat_map(sent => copy sent[..size else rng.below(4000)])
 
   Console.print("packets and then a stream, with {payload_size} bits in a block")

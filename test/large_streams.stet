@@ -1,14 +1,14 @@
 // Sends 4 MB through the search with a slip in every block, at sizes that tests are too slow for.
 import dropbits { BlockCode, StreamCode }
 import random
+import ./helpers { marker_size, random_bytes }
 
 const message_size = 4 << 20
-const marker_size = 8
 
 fn survives(payload_size: Size) -> Bool {
   code = StreamCode.new(BlockCode.new(payload_size))
   var rng = random.new(payload_size)
-  message = List.filled_by(message_size, _ => u8(rng.below(256)))
+  message = random_bytes(edit rng, message_size)
 
   var received = List<Bool>(), slips = 0
   for piece in code.encode_bytes(message).chunks(code.block.size() + marker_size) {
