@@ -26,7 +26,7 @@ test "one slip anywhere in three tiny blocks leaves their payload among the read
   }
 }
 
-test "so does a flipped bit in either of their markers" {
+test "a flipped marker bit in three tiny blocks leaves their payload among the readings" {
   code = StreamCode.new(BlockCode.new(1, each(0..4)), each("001", "010", "110", "0101"))
   size = code.marker.size()
   for payload in all_words(3) {

@@ -21,7 +21,7 @@ test "a damaged stream's report is the model's" (payload: [Bool; 20], faults: [F
   expect agrees_with_model(code, "0011", damaged(sent, faults.filter_map(fault => fault)))
 }
 
-test "the same holds of pure noise, which is full of ties" {
+test "the report on pure noise, which is full of ties, is the model's" {
   set_time_limit(120s)
   code = StreamCode.new(BlockCode.new(each(1, 4, 10)), "0011")
   var rng = random.new(4)
@@ -30,14 +30,14 @@ test "the same holds of pure noise, which is full of ties" {
   }
 }
 
-test "the same holds of every very short stream" {
+test "every very short stream's report is the model's" {
   code = StreamCode.new(BlockCode.new(1, remainder: each(0, 1)), "010")
   for received in all_words(each(0..=10)) { expect agrees_with_model(code, "010", received) }
 }
 
 // Generated faults seldom leave much of a stream after a lost stretch, so this counts the streams
 // that do, and fails if a change leaves it with too few.
-test "the same holds of longer streams, which go on after a lost stretch" {
+test "the report on a stream that goes on after a lost stretch is the model's" {
   set_time_limit(120s)
   (size, remainder, pattern) =
     each((4, 1, "0011"), (5, 9, "001011"), (8, 1, "01011001"), (2, 0, "0000111100110101"))
@@ -62,7 +62,7 @@ test "the same holds of longer streams, which go on after a lost stretch" {
 
 // With these codes, many a block that repeats has intact rows from two to four starting bits. This
 // counts the streams where that costs a block, and fails if a change leaves it with too few.
-test "the same holds of payloads that repeat" {
+test "the report on a damaged payload that repeats is the model's" {
   set_time_limit(120s)
   (size, remainder, pattern) = each((2, 3, "0110"), (3, 1, "001"), (3, 3, "1010"), (5, 4, "010"))
   code = StreamCode.new(BlockCode.new(size, remainder), pattern)

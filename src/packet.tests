@@ -87,7 +87,7 @@ test "six packets back to back give one message, with their exact spans" {
   expect receive_indexes([0, 1, 2, 3, 4, 5]) == Reception { messages: [message], leftovers: [] }
 }
 
-test "any four of the six, in any order, deliver the message" {
+test "any four of six packets, in any order, deliver a message of four pieces" {
   var left: List<Size> = [0, 1, 2, 3, 4, 5], chosen = List<Size>()
   for _ in 0..4 { chosen.push(left.remove(each(0..left.size))) }
   expect outcomes(receive_indexes(chosen))
@@ -235,7 +235,7 @@ test "two messages are both delivered, in order, though their labels match" {
   expect outcomes(code.decode(capture)) == sent.map(message => delivered(message))
 }
 
-test "a packet that two such messages have in common counts for both" {
+test "a packet that two messages with one label have in common counts for both" {
   code = PacketCode.new(usual_stream(), 8)
   capture = code.encode(first_twin, 7, spares: 0).flatten() + code.encode(second_twin, 7)[1]
   expect outcomes(code.decode(capture)) == [delivered(first_twin), delivered(second_twin)]

@@ -29,7 +29,7 @@ fn run_of(code: StreamCode, start: Size, end: Size, verdict: Str) -> List<Text> 
   lines
 }
 
-test "a capture that's a piece of two streams has both payloads as candidates" {
+test "a capture that could be part of two streams has both payloads as candidates" {
   code = code_for(32)
   decoded = code.decode(code.encode_bytes("5".repeat(400))[20..4000])
   expect decoded.parts.map(describe)
@@ -38,7 +38,7 @@ test "a capture that's a piece of two streams has both payloads as candidates" {
       + ["3944..3980 uncertain []"]
 }
 
-test "a slip in such a capture isn't reported as a repair" {
+test "a slip in a capture that could be part of two streams isn't reported as a repair" {
   code = code_for(32)
   sent = code.encode_bytes("5".repeat(400))
   decoded = code.decode(sent[20..2000] + sent[2001..4000])
@@ -160,7 +160,7 @@ test "a stream with nothing else in doubt is recovered, though it reads both way
   expect "{decoded.report.repairs}" == "[dropped 0 before bit 100, in a block]"
 }
 
-test "one flipped bit puts all of it in doubt, unless it's only read one way up" {
+test "one flipped bit costs every block that reads both ways up, but only one in plain decoding" {
   code = code_for(64)
   received = with_flipped(code.encode_bytes("25".repeat(200)), 2)
   decoded = code.decode_either_way(received)
@@ -171,7 +171,7 @@ test "one flipped bit puts all of it in doubt, unless it's only read one way up"
   expect plain[0] is :uncertain(_) and plain[1..].all(part => part is :certain(_))
 }
 
-test "one flipped bit can cost plain decoding nearly every block too" {
+test "one flipped bit can cost plain decoding nearly every block of a payload that repeats" {
   code = code_for(64)
   parts = code.decode(with_flipped(code.encode_bytes("ka".repeat(800)), 2)).parts
   expect parts.size == 201 and parts.count(part => part is :uncertain(_)) == 200

@@ -177,7 +177,7 @@ test "a damaged stream gets the model's answer, either way up" (
   expect agrees_with_model(code, received) and agrees_with_model(code, with_all_flipped(received))
 }
 
-test "so does every very short stream" {
+test "every very short stream gets the model's answer, either way up" {
   set_time_limit(120s)
   (size, remainder) = each((1, 0), (1, 1), (4, 1))
   code = StreamCode.new(BlockCode.new(size, remainder), "010")
@@ -190,7 +190,7 @@ fn is_tie(code: StreamCode, received: [Bool]) -> Bool {
 }
 
 // This counts the ties that leave a block certain, and fails if a change leaves it with too few.
-test "so do ties between longer readings, which can agree on some blocks" {
+test "a tie whose two ways up can agree on some blocks gets the model's answer" {
   set_time_limit(120s)
   (size, remainder, pattern) = each((1, 0, "010"), (1, 0, "0101"), (2, 4, "001"), (4, 0, "010"))
   code = StreamCode.new(BlockCode.new(size, remainder), pattern)
@@ -222,7 +222,7 @@ test "in a tie, an intact row of either way up puts a block in doubt" {
 }
 
 // This counts the reports that rows of the losing way change, and fails if there are too few.
-test "outside a tie, so does a row of the way up that lost" {
+test "outside a tie, an intact row of the way up that lost puts a block in doubt" {
   set_time_limit(120s)
   (size, remainder, pattern) = each((2, 4, "001"), (3, 1, "0101"), (4, 0, "010"))
   code = StreamCode.new(BlockCode.new(size, remainder), pattern)
