@@ -26,14 +26,8 @@ fn Model.allowed_reports_given(self, row_blocks: [RowBlock]) -> List<Report> {
   readings = best_readings(@code, @marker, @received)
   slots = line_up(readings, @received.size)
   List.filled_by(readings.size, chosen => {
-    var parts = List.filled_by(slots.size, index => @part_at(slots, index, chosen, []))
-    if parts.any(part => part is not :certain(_)) {
-      for index in 0..parts.size {
-        if parts[index] is :certain(_) { parts[index] = @part_at(slots, index, chosen, row_blocks) }
-      }
-    }
-
-    Report { parts, repairs: @repairs(parts) }
+    parts = List.filled_by(slots.size, index => @part_at(slots, index, chosen))
+    @report_from(parts, slots, row_blocks)
   })
 }
 
@@ -50,18 +44,40 @@ pub fn Model.allowed_reports_in_tie(self, rival: Model) -> List<Report> {
   var reports = List<Report>()
   for own in @verdicts(slots, 0, own_readings.size) {
     for other in rival_verdicts {
-      var parts = List.filled_by(slots.size, at => compared(slots[at], own[at], other[at], []))
-      if parts.any(part => part is not :certain(_)) {
-        for at, slot in slots {
-          if parts[at] is :certain(_) { parts[at] = compared(slot, own[at], other[at], row_blocks) }
-        }
-      }
-
-      reports.push(Report { parts, repairs: @repairs(parts) })
+      parts = List.filled_by(slots.size, at => compared(slots[at], own[at], other[at]))
+      reports.push(@report_from(parts, slots, row_blocks))
     }
   }
 
   reports
+}
+
+// If any part is in doubt, this checks the others against the rows. Then it lists the repairs.
+fn Model.report_from(
+  self,
+  take parts: List<Part>,
+  slots: [Slot],
+  row_blocks: [RowBlock],
+) -> Report {
+  if parts.any(part => part is not :certain(_)) {
+    for at, slot in slots {
+      parts[at] = checked_against_rows(parts[at], slot, row_blocks)
+    }
+  }
+
+  Report { parts, repairs: @repairs(parts) }
+}
+
+fn checked_against_rows(part: Part, slot: Slot, row_blocks: [RowBlock]) -> Part {
+  (:certain(found), :block(pieces)) = (part, slot) else return part
+  var candidates = Set.of([found.payload])
+  for other in row_blocks {
+    if max(found.span.start, other.start) < min(found.span.end, other.end) {
+      candidates.add(other.payload)
+    }
+  }
+
+  if candidates.size == 1 { part } else { uncertain_over(pieces, candidates.keys()) }
 }
 
 // What the readings from index `first` up to `end` say of the slots, with each as the chosen one.
@@ -73,13 +89,14 @@ fn Model.verdicts(self, all_slots: [Slot], first: Int, end: Int) -> Set<List<Par
 
   var verdicts = Set<List<Part>>()
   for chosen in 0..end - first {
-    verdicts.add(List.filled_by(slots.size, index => @part_at(slots, index, chosen, [])))
+    verdicts.add(List.filled_by(slots.size, index => @part_at(slots, index, chosen)))
   }
 
   verdicts
 }
 
-fn compared(slot: Slot, own: Part, rival: Part, row_blocks: [RowBlock]) -> Part {
+// What a tie makes of a slot, given what each way up says of it.
+fn compared(slot: Slot, own: Part, rival: Part) -> Part {
   :block(pieces) = slot else return own
   var candidates = Set<List<Bool>>()
   for part in [own, rival] {
@@ -87,16 +104,7 @@ fn compared(slot: Slot, own: Part, rival: Part, row_blocks: [RowBlock]) -> Part 
     if part is :uncertain(found) { candidates.extend(found.candidates) }
   }
 
-  if own is :certain(found) and rival is :certain(_) and candidates.size == 1 {
-    for other in row_blocks {
-      if max(found.span.start, other.start) < min(found.span.end, other.end) {
-        candidates.add(other.payload)
-      }
-    }
-
-    if candidates.size == 1 { return own }
-  }
-
+  if own is :certain(_) and rival is :certain(_) and candidates.size == 1 { return own }
   uncertain_over(pieces, candidates.keys())
 }
 
@@ -147,7 +155,8 @@ fn line_up(readings: [List<Piece>], size: Int) -> List<Slot> {
   slots
 }
 
-fn Model.part_at(self, slots: [Slot], index: Int, chosen: Int, row_blocks: [RowBlock]) -> Part {
+// What the readings alone say of a slot, if its span is taken from the chosen one.
+fn Model.part_at(self, slots: [Slot], index: Int, chosen: Int) -> Part {
   pieces = match slots[index] {
     :lost(stretch) => return :lost(stretch)
     :block(rivals) => rivals
@@ -163,16 +172,11 @@ fn Model.part_at(self, slots: [Slot], index: Int, chosen: Int, row_blocks: [RowB
   is_doubted = is_beside_loss or (is_beside_garble and own.end - own.start != @code.size())
 
   answers = Set.of(Set.of(pieces).map(piece => payload_of(@code, piece.of(@received)))).keys()
-  var candidates = answers.filter_map(answer => answer)
   if answers is [some(payload)] and not is_doubted {
-    overlapping = row_blocks.filter(other => max(own.start, other.start) < min(own.end, other.end))
-    for other in overlapping { candidates.push_unique(other.payload) }
-    if candidates.size == 1 {
-      return :certain(CertainBlock { span: Span { start: own.start, end: own.end }, payload })
-    }
+    return :certain(CertainBlock { span: Span { start: own.start, end: own.end }, payload })
   }
 
-  uncertain_over(pieces, candidates)
+  uncertain_over(pieces, answers.filter_map(answer => answer))
 }
 
 fn uncertain_over(pieces: [Piece], candidates: [List<Bool>]) -> Part {
