@@ -1,4 +1,5 @@
-// Varshamov-Tenengolts codes, which repair one missing or extra bit in each block.
+// Codes for links that drop or double bits. A block repairs one missing or extra bit, a stream
+// keeps many blocks in step, and packets carry checked messages through noise and dropouts.
 
 pub module
 

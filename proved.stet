@@ -1,5 +1,6 @@
-// The package's promises, stated with only the calls that a user makes. This file is
-// here for its proofs, and users can't import it.
+// The package's promises, stated with the calls that a user makes. No call says what an intact row
+// is, so `inverted_stream_keeps_plain_parts` borrows that term from the decoder's claims, and the
+// proofs' steps use inner terms too. This file is here for its proofs, and users can't import it.
 import ./src/bit_list
 import ./src/block { BlockCode }
 import ./src/layout

@@ -26,53 +26,53 @@ const max_extra_slips = 3
 // few slips close together, but not go far into noise.
 const max_strain = 7
 
-// A reading gets to index `at` with this many slips. `previous` is the index of its last cut.
-data Cut { at: Size, slips: Int = 0, strain: Int = 0, previous: Size = 0 }
+// A reading gets to index `at` with this many slips. `previous` is the index of its last node.
+data Node { at: Size, slips: Int = 0, strain: Int = 0, previous: Size = 0 }
 
-// The first cut is the start, and those from `first_end` on are where the readings now end.
+// The first node is the start, and those from `first_end` on are where the readings now end.
 pub type Beam {
   code: read StreamCode,
   capture: read Tally,
   starts: [Size],
-  cuts: List<Cut>,
+  nodes: List<Node>,
   first_end: Size = 0,
   next: Kind = :block,
 
-  // For each block, the indexes of the cuts where it ends, cheapest first. A reading's *rank* is
+  // For each block, the indexes of the nodes where it ends, cheapest first. A reading's *rank* is
   // its place among those.
   layers: List<Span> = [],
 
-  // The reading that was traced last, as the index of the cut after each block, and its payload.
+  // The reading that was traced last, as the index of the node after each block, and its payload.
   path: List<Size> = [],
   pub readonly payload: Packed,
 }
 
 // `starts` are all the places where packets seem to start, in order.
 pub fn Beam.new(code: StreamCode, capture: Tally, start: Size, starts: [Size]) -> Beam {
-  var cuts = List<Cut>()
-  cuts.reserve(4 * max_readings)
-  cuts.push(Cut { at: start })
-  Beam { code, capture, starts, cuts, payload: Packed.new() }
+  var nodes = List<Node>()
+  nodes.reserve(4 * max_readings)
+  nodes.push(Node { at: start })
+  Beam { code, capture, starts, nodes, payload: Packed.new() }
 }
 
 // How many blocks it has read.
 pub fn Beam.block_count(self) -> Size { @layers.size }
 
 // About how far into the capture it has read.
-pub fn Beam.reach(self) -> Size { @cuts[@cuts.size - 1].at }
+pub fn Beam.reach(self) -> Size { @nodes[@nodes.size - 1].at }
 
 // Reads on if need be, and returns how many readings there are of this many blocks. With a limit on
 // slips, it counts only those within it, and reads no further than they go.
 pub fn Beam.count_readings(edit self, block_count: Size, max_slips: Int? = none) -> Size {
   while @layers.size < block_count {
-    if not (@cuts.get(@first_end) is some(best) and best.is_within(max_slips)) { return 0 }
+    if not (@nodes.get(@first_end) is some(best) and best.is_within(max_slips)) { return 0 }
     @advance()
   }
 
   @ends_of(block_count).count(end => end.is_within(max_slips))
 }
 
-fn Cut.is_within(self, max_slips: Int?) -> Bool {
+fn Node.is_within(self, max_slips: Int?) -> Bool {
   if max_slips is some(limit) { @slips <= limit } else { true }
 }
 
@@ -101,22 +101,22 @@ pub fn Beam.trace(edit self, rank: Size, size: Size) {
   per_block = @code.block.payload_size
   block_count = size.ceil_div(per_block)
   @path.truncate(min(size, @payload.size) / per_block)
-  @path.grow_to(block_count, 0)  // No block ends at cut 0.
+  @path.grow_to(block_count, 0)  // No block ends at node 0.
 
   var kept = block_count, end = @layers[block_count - 1].start + rank
   while kept > 0 and @path[kept - 1] != end {
     kept -= 1
     @path[kept] = end
-    end = @cuts[@cuts[end].previous].previous
+    end = @nodes[@nodes[end].previous].previous
   }
 
   @payload.truncate(kept * per_block)
-  for cut in @path[kept..] {
-    @capture.copy_payload(@block_before(cut), min(per_block, size - @payload.size), edit @payload)
+  for node in @path[kept..] {
+    @capture.copy_payload(@block_before(node), min(per_block, size - @payload.size), edit @payload)
   }
 }
 
-pub fn Beam.traced_blocks(self) -> List<Span> { @path.map(cut => @block_before(cut)) }
+pub fn Beam.traced_blocks(self) -> List<Span> { @path.map(node => @block_before(node)) }
 
 // Returns the rank that the traced reading had after this many blocks.
 pub fn Beam.traced_rank(self, block_count: Size) -> Size {
@@ -129,29 +129,29 @@ pub data Meeting { block_count: Size, extra_slips: Int }
 // Looks for a point at which this beam's readings ended where another's do now.
 pub fn Beam.meeting_with(self, other: Beam) -> Meeting? {
   theirs = other.ends_of(other.block_count())
-  block_count = 1 + @layers.partition_point(layer => @cuts[layer.start].at < theirs[0].at)
+  block_count = 1 + @layers.partition_point(layer => @nodes[layer.start].at < theirs[0].at)
   if block_count > @layers.size { return none }
 
   ours = @ends_of(block_count)
   if ours.size != theirs.size { return none }
 
   extra_slips = ours[0].slips - theirs[0].slips
-  for rank, cut in ours {
+  for rank, node in ours {
     twin = theirs[rank]
-    if cut.at != twin.at or cut.strain != twin.strain { return none }
-    if cut.slips != twin.slips + extra_slips { return none }
+    if node.at != twin.at or node.strain != twin.strain { return none }
+    if node.slips != twin.slips + extra_slips { return none }
   }
 
   Meeting { block_count, extra_slips }
 }
 
-fn Beam.ends_of(self, block_count: Size) -> [Cut] {
+fn Beam.ends_of(self, block_count: Size) -> [Node] {
   layer = @layers[block_count - 1]
-  @cuts[layer.start..layer.end]
+  @nodes[layer.start..layer.end]
 }
 
-fn Beam.block_before(self, cut: Size) -> Span {
-  Span { start: @cuts[@cuts[cut].previous].at, end: @cuts[cut].at }
+fn Beam.block_before(self, node: Size) -> Span {
+  Span { start: @nodes[@nodes[node].previous].at, end: @nodes[node].at }
 }
 
 type Kind = block | marker
@@ -159,9 +159,9 @@ type Kind = block | marker
 fn Beam.advance(edit self) {
   kind = replace(edit @next, if @next is :block { :marker } else { :block })
   sent_size = if kind is :block { @code.block.size() } else { @code.marker.size() }
-  first = replace(edit @first_end, @cuts.size)
+  first = replace(edit @first_end, @nodes.size)
   for previous in first..@first_end {
-    start = @cuts[previous].at
+    start = @nodes[previous].at
 
     // If it looks intact, then any slip at its end fits as well at the start of what follows.
     if @slips_in(kind, start, sent_size) == 0 {
@@ -176,8 +176,8 @@ fn Beam.advance(edit self) {
   }
 
   @prune()
-  if kind is :block and @first_end < @cuts.size {
-    @layers.push(Span { start: @first_end, end: @cuts.size })
+  if kind is :block and @first_end < @nodes.size {
+    @layers.push(Span { start: @first_end, end: @nodes.size })
   }
 }
 
@@ -192,9 +192,9 @@ fn Beam.slips_in(self, kind: Kind, start: Size, size: Size) -> Int? {
   Int(repair is not none)
 }
 
-// Adds a block or a marker to the reading that ends with one cut, unless that's too much strain.
+// Adds a block or a marker to the reading that ends with one node, unless that's too much strain.
 fn Beam.extend(edit self, previous: Size, kind: Kind, size: Size, slips: Int) {
-  from = @cuts[previous]
+  from = @nodes[previous]
   at = from.at + size
   var strain = from.strain + slips
   if kind is :marker {
@@ -202,7 +202,7 @@ fn Beam.extend(edit self, previous: Size, kind: Kind, size: Size, slips: Int) {
     strain = max(strain - @relief(), 0)
   }
 
-  @offer(Cut { at, slips: from.slips + slips, strain, previous })
+  @offer(Node { at, slips: from.slips + slips, strain, previous })
 }
 
 // Two makes up for a flipped bit in every marker. But noise comes that near to a short marker.
@@ -210,18 +210,18 @@ fn Beam.relief(self) -> Int {
   if @code.marker.size() < 6 { 1 } else { 2 }
 }
 
-fn Beam.offer(edit self, cut: Cut) {
-  if @cuts[@first_end..].find_where(other => @have_met(other, cut)) is some(rank) {
-    edit kept = @cuts[@first_end + rank]
-    if cut.slips < kept.slips { kept = cut }
+fn Beam.offer(edit self, node: Node) {
+  if @nodes[@first_end..].find_where(other => @have_met(other, node)) is some(rank) {
+    edit kept = @nodes[@first_end + rank]
+    if node.slips < kept.slips { kept = node }
   } else {
-    @cuts.push(cut)
+    @nodes.push(node)
   }
 }
 
 // After a packet that was cut short, readings can get back in step a whole block apart. They'd stay
 // apart for good, and then no later beam could share this one's work. So they meet at a start.
-fn Beam.have_met(self, one: Cut, other: Cut) -> Bool {
+fn Beam.have_met(self, one: Node, other: Node) -> Bool {
   behind = min(one.at, other.at)
   ahead = max(one.at, other.at)
   if ahead - behind != @code.block.size() + @code.marker.size() { return ahead == behind }
@@ -229,9 +229,9 @@ fn Beam.have_met(self, one: Cut, other: Cut) -> Bool {
 }
 
 fn Beam.prune(edit self) {
-  if @cuts.size - @first_end <= 1 { return }
-  @cuts[@first_end..].sort_by(cut => cut.slips)
-  limit = @cuts[@first_end].slips + max_extra_slips
-  close = @cuts[@first_end..].count(cut => cut.slips <= limit)
-  @cuts.truncate(@first_end + min(close, max_readings))
+  if @nodes.size - @first_end <= 1 { return }
+  @nodes[@first_end..].sort_by(node => node.slips)
+  limit = @nodes[@first_end].slips + max_extra_slips
+  close = @nodes[@first_end..].count(node => node.slips <= limit)
+  @nodes.truncate(@first_end + min(close, max_readings))
 }

@@ -107,15 +107,16 @@ fn add_blocks(
 // the same index.
 pub fn lined_up_with(stretches: [Stretch], rivals: [Stretch], size: Size) -> List<Stretch> {
   rival_index_by_start = Map.of_pairs(section_starts(rivals))
-  cuts = section_starts(stretches).filter_map(((at, index)) => some(Cut {
+  starts = section_starts(stretches).filter_map(((at, index)) => some(SharedStart {
     at,
     index,
     rival_index: try rival_index_by_start.get(at),
   }))
 
   var lined_up = List<Stretch>()
-  for n, from in cuts {
-    to = cuts.get(n + 1) else Cut { at: size, index: stretches.size, rival_index: rivals.size }
+  for n, from in starts {
+    to = starts.get(n + 1)
+      else SharedStart { at: size, index: stretches.size, rival_index: rivals.size }
     own = stretches[from.index..to.index]
     others = rivals[from.rival_index..to.rival_index]
     if own.size == others.size and are_in_step(own) and are_in_step(others) {
@@ -129,7 +130,7 @@ pub fn lined_up_with(stretches: [Stretch], rivals: [Stretch], size: Size) -> Lis
 }
 
 // A bit at which two lists of stretches both start a section, and that section's index in each.
-data Cut { at: Size, index: Size, rival_index: Size }
+data SharedStart { at: Size, index: Size, rival_index: Size }
 
 // Returns the bit at which each section starts, and the index of its first stretch.
 fn section_starts(stretches: [Stretch]) -> List<(Size, Size)> {

@@ -28,15 +28,17 @@ test "each block has the spans that the best readings give it" (
     damaged(StreamCode.new(code, "0011").encode(payload), faults.filter_map(fault => fault))
   readings = best_readings(code, bits("0011"), received)
   is_in_step = readings.all(
-    reading => reading.size == readings[0].size and reading.all(piece => piece.kind != :gap)
+    reading => reading.size == readings[0].size and reading.all(segment => segment.kind != :gap)
   )
   stretches = stretches_of(received)
   expect stretches.all(stretch => stretch is :in_step(_)) == is_in_step
   if not is_in_step { return }
 
-  blocks = readings.map(reading => reading
-    .filter(piece => piece.kind == :block)
-    .map(piece => Span { start: piece.start, end: piece.end }))
+  blocks = readings.map(
+    reading => reading
+      .filter(segment => segment.kind == :block)
+      .map(segment => Span { start: segment.start, end: segment.end })
+  )
   var chosen = List<Span>()
   for index, stretch in stretches {
     :in_step(extents) = stretch else panic("all are in step")

@@ -85,7 +85,7 @@ fn Decoder.search(self) -> Report {
   claim @invents_no_repair(result.parts, result.repairs)
   claim @salvages_nothing_contradicted(result.parts)
 
-  stretches = @fit().stretches
+  stretches = @best_readings().stretches
   var parts = @parts_of(stretches)
   @doubt_contradicted(edit parts, stretches)
   repairs = @repairs(parts)
@@ -93,11 +93,11 @@ fn Decoder.search(self) -> Report {
 }
 
 // What the best readings cost, and how they line up.
-pub data Fit { cost: Int, stretches: List<Stretch> }
+pub data BestReadings { cost: Int, stretches: List<Stretch> }
 
-pub fn Decoder.fit(self) -> Fit {
+pub fn Decoder.best_readings(self) -> BestReadings {
   trellis = Trellis.new(@code, @marker, @received)
-  Fit { cost: trellis.cost, stretches: boundaries.find(trellis, @received.size) }
+  BestReadings { cost: trellis.cost, stretches: boundaries.find(trellis, @received.size) }
 }
 
 // Returns a part for each stretch, going by the best readings alone. A block is certain exactly

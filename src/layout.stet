@@ -120,8 +120,8 @@ pub proof fn with_next_block(code: BlockCode, marker: [Bool], bits: [Bool], star
     == stream_payload(code, marker, done) + code.payload_of(next)
 }
 
-// Spells a row out as its five pieces.
-pub proof fn row_has_five_pieces(code: BlockCode, marker: [Bool], bits: [Bool], first: Int) {
+// Spells a row out as its five segments.
+pub proof fn row_has_five_segments(code: BlockCode, marker: [Bool], bits: [Bool], first: Int) {
   spec size = code.size()
   spec second = first + size + marker.size
   spec third = second + size + marker.size

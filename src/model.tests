@@ -1,26 +1,26 @@
 // A slow, plain way to find a stream's best readings. It lists each one in full, tries gaps of
-// every size, and scores each piece from scratch.
+// every size, and scores each segment from scratch.
 import ./block { BlockCode }
 import ./helpers { edit_distance }
 
-pub type PieceKind = block | marker | gap
-pub data Piece { kind: PieceKind, start: Int, end: Int }
+pub type SegmentKind = block | marker | gap
+pub data Segment { kind: SegmentKind, start: Int, end: Int }
 
-pub fn Piece.of(self, received: [Bool]) -> List<Bool> { copy received[@start..@end] }
+pub fn Segment.of(self, received: [Bool]) -> List<Bool> { copy received[@start..@end] }
 
 // The cheapest readings of the bits up to some index.
-pub data Best { cost: Int = 0, readings: List<List<Piece>> = [] }
+pub data Best { cost: Int = 0, readings: List<List<Segment>> = [] }
 
-fn Best.offer(edit self, before: Best, piece: Piece, piece_cost: Int) {
+fn Best.offer(edit self, before: Best, segment: Segment, segment_cost: Int) {
   if before.readings.is_empty() { return }
-  cost = before.cost + piece_cost
+  cost = before.cost + segment_cost
   if @readings.is_empty() or cost < @cost { self = Best { cost } }
   if cost == @cost {
-    @readings.extend(before.readings.map(reading => reading + [piece]))
+    @readings.extend(before.readings.map(reading => reading + [segment]))
   }
 }
 
-pub fn best_readings(code: BlockCode, marker: [Bool], received: [Bool]) -> List<List<Piece>> {
+pub fn best_readings(code: BlockCode, marker: [Bool], received: [Bool]) -> List<List<Segment>> {
   best_of(code, marker, received).readings
 }
 
@@ -33,15 +33,19 @@ pub fn best_of(code: BlockCode, marker: [Bool], received: [Bool]) -> Best {
     for start in 0..=end {
       if (end - start - marker.size).abs() > 2 { continue }
       cost = slip * edit_distance(marker, received[start..end])
-      before_block[end].offer(after_block[start], Piece { kind: :marker, start, end }, cost)
+      before_block[end].offer(after_block[start], Segment { kind: :marker, start, end }, cost)
     }
 
     for start in 0..=end {
       before = before_block[start]
-      after_block[end].offer(before, Piece { kind: :gap, start, end }, 3 * slip + 2 * (end - start))
+      after_block[end].offer(
+        before,
+        Segment { kind: :gap, start, end },
+        3 * slip + 2 * (end - start),
+      )
       if (end - start - code.size()).abs() > 2 { continue }
       cost = slip * block_slips(code, received[start..end])
-      after_block[end].offer(before, Piece { kind: :block, start, end }, cost)
+      after_block[end].offer(before, Segment { kind: :block, start, end }, cost)
     }
   }
 

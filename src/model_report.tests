@@ -2,13 +2,13 @@
 // README.md. All that it shares with the decoder is the code for single blocks, which is proved.
 import ./block { BlockCode }
 import ./helpers { edit_distance, with_dropped, with_extra }
-import ./model { Piece, best_readings, payload_of }
+import ./model { Segment, best_readings, payload_of }
 import ./report { CertainBlock, Part, Repair, Report, UncertainBlock }
 import ./slip { Slip }
 import ./span { Span }
 
-// A block has one piece from each best reading, in the readings' order.
-type Slot = block(List<Piece>) | lost(Span)
+// A block has one segment from each best reading, in the readings' order.
+type Slot = block(List<Segment>) | lost(Span)
 
 pub data Model { code: BlockCode, marker: [Bool], received: [Bool] }
 
@@ -69,7 +69,7 @@ fn Model.report_from(
 }
 
 fn checked_against_rows(part: Part, slot: Slot, row_blocks: [RowBlock]) -> Part {
-  (:certain(found), :block(pieces)) = (part, slot) else return part
+  (:certain(found), :block(segments)) = (part, slot) else return part
   var candidates = Set.of([found.payload])
   for other in row_blocks {
     if max(found.span.start, other.start) < min(found.span.end, other.end) {
@@ -77,13 +77,13 @@ fn checked_against_rows(part: Part, slot: Slot, row_blocks: [RowBlock]) -> Part 
     }
   }
 
-  if candidates.size == 1 { part } else { uncertain_over(pieces, candidates.keys()) }
+  if candidates.size == 1 { part } else { uncertain_over(segments, candidates.keys()) }
 }
 
 // What the readings from index `first` up to `end` say of the slots, with each as the chosen one.
 fn Model.verdicts(self, all_slots: [Slot], first: Int, end: Int) -> Set<List<Part>> {
   slots = all_slots.map(slot => match slot {
-    :block(pieces) => Slot.block(copy pieces[first..end])
+    :block(segments) => Slot.block(copy segments[first..end])
     :lost(stretch) => Slot.lost(stretch)
   })
 
@@ -97,7 +97,7 @@ fn Model.verdicts(self, all_slots: [Slot], first: Int, end: Int) -> Set<List<Par
 
 // What a tie makes of a slot, given what each way up says of it.
 fn compared(slot: Slot, own: Part, rival: Part) -> Part {
-  :block(pieces) = slot else return own
+  :block(segments) = slot else return own
   var candidates = Set<List<Bool>>()
   for part in [own, rival] {
     if part is :certain(found) { candidates.add(found.payload) }
@@ -105,7 +105,7 @@ fn compared(slot: Slot, own: Part, rival: Part) -> Part {
   }
 
   if own is :certain(_) and rival is :certain(_) and candidates.size == 1 { return own }
-  uncertain_over(pieces, candidates.keys())
+  uncertain_over(segments, candidates.keys())
 }
 
 data RowBlock { start: Int, end: Int, payload: List<Bool> }
@@ -134,19 +134,21 @@ fn Model.encoded(self, payload: [Bool]) -> List<Bool> {
 }
 
 // Cuts the stream at the block starts that all the readings share.
-fn line_up(readings: [List<Piece>], size: Int) -> List<Slot> {
-  unmarked = readings.map(reading => reading.filter(piece => piece.kind != :marker))
+fn line_up(readings: [List<Segment>], size: Int) -> List<Slot> {
+  unmarked = readings.map(reading => reading.filter(segment => segment.kind != :marker))
   starts = unmarked[0]
-    .map(piece => piece.start)
-    .filter(start => unmarked.all(pieces => pieces.any(piece => piece.start == start)))
+    .map(segment => segment.start)
+    .filter(start => unmarked.all(segments => segments.any(segment => segment.start == start)))
 
   var slots = List<Slot>()
   for index, start in starts {
     next = starts.get(index + 1) else size + 1
-    rivals = unmarked.map(pieces => pieces.filter(piece => start <= piece.start < next))
+    rivals = unmarked.map(segments => segments.filter(segment => start <= segment.start < next))
     count = rivals[0].size
-    if rivals.all(pieces => pieces.size == count and pieces.all(piece => piece.kind == :block)) {
-      for n in 0..count { slots.push(:block(rivals.map(pieces => pieces[n]))) }
+    if rivals.all(
+      segments => segments.size == count and segments.all(segment => segment.kind == :block)
+    ) {
+      for n in 0..count { slots.push(:block(rivals.map(segments => segments[n]))) }
     } else {
       slots.push(:lost(Span { start, end: min(next, size) }))
     }
@@ -157,12 +159,12 @@ fn line_up(readings: [List<Piece>], size: Int) -> List<Slot> {
 
 // What the readings alone say of a slot, if its span is taken from the chosen one.
 fn Model.part_at(self, slots: [Slot], index: Int, chosen: Int) -> Part {
-  pieces = match slots[index] {
+  segments = match slots[index] {
     :lost(stretch) => return :lost(stretch)
     :block(rivals) => rivals
   }
 
-  own = pieces[chosen]
+  own = segments[chosen]
   before = slots.get(index - 1)
   after = slots.get(index + 1)
   is_beside_loss = before is some(:lost(_)) or after is some(:lost(_))
@@ -171,17 +173,17 @@ fn Model.part_at(self, slots: [Slot], index: Int, chosen: Int) -> Part {
     or (after is some(:block(later)) and @is_garbled(own.end, later[chosen].start))
   is_doubted = is_beside_loss or (is_beside_garble and own.end - own.start != @code.size())
 
-  answers = Set.of(Set.of(pieces).map(piece => payload_of(@code, piece.of(@received)))).keys()
+  answers = Set.of(Set.of(segments).map(segment => payload_of(@code, segment.of(@received)))).keys()
   if answers is [some(payload)] and not is_doubted {
     return :certain(CertainBlock { span: Span { start: own.start, end: own.end }, payload })
   }
 
-  uncertain_over(pieces, answers.filter_map(answer => answer))
+  uncertain_over(segments, answers.filter_map(answer => answer))
 }
 
-fn uncertain_over(pieces: [Piece], candidates: [List<Bool>]) -> Part {
-  start = pieces.map(piece => piece.start).min() else panic("there's always a reading")
-  end = pieces.map(piece => piece.end).max() else panic("there's always a reading")
+fn uncertain_over(segments: [Segment], candidates: [List<Bool>]) -> Part {
+  start = segments.map(segment => segment.start).min() else panic("there's always a reading")
+  end = segments.map(segment => segment.end).max() else panic("there's always a reading")
   :uncertain(UncertainBlock { span: Span { start, end }, candidates: candidates.sorted() })
 }
 

@@ -21,7 +21,7 @@ pub fn block_starts(code: BlockCode, marker: [Bool], received: [Bool]) -> List<B
           or (start - 2 * period < first and is_row(code, marker, received, start - 2 * period)))
     }
 
-    proof layout.row_has_five_pieces(code, marker, received, first)
+    proof layout.row_has_five_segments(code, marker, received, first)
     second = first + period
     third = second + period
     if is_intact[first]

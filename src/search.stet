@@ -1,8 +1,8 @@
 // Finds all the best readings of a stream.
 //
-// A reading cuts the received bits into blocks and markers in turn, and costs the slips that those
-// pieces need. Where nothing fits, it may have a gap of any size in place of a block, so every
-// stream has a reading. The best readings are those with the lowest cost.
+// A reading cuts the received bits into *segments*, which are blocks and markers in turn, and costs
+// the slips that those need. Where nothing fits, it may have a gap of any size in place of a block,
+// so every stream has a reading. The best readings are those with the lowest cost.
 //
 // There can be exponentially many, so they're kept as the shortest paths through a trellis, as in
 // Viterbi's algorithm, but with every tie remembered. No reading is pruned, however far it drifts.
@@ -32,7 +32,7 @@ pub fn Point.is_before(self, other: Point) -> Bool {
 }
 
 // The last steps of the cheapest paths to the three points at one index. Bit n of `block_sizes` or
-// `marker_sizes` stands for a piece that's n bits longer than the shortest that's tried.
+// `marker_sizes` stands for a segment that's n bits longer than the shortest that's tried.
 data Steps { marker_sizes: u8, block_sizes: u8, gap: u8 }
 
 // The bits of `Steps.gap`.
@@ -89,7 +89,7 @@ pub fn Trellis.new(code: BlockCode, marker: Marker, received: [Bool]) -> Trellis
   Trellis { cost: end_costs.back(1), block_size: code.size(), marker_size: marker.size(), steps }
 }
 
-// Returns the points that the cheapest paths to this one come from. Those that leave a piece
+// Returns the points that the cheapest paths to this one come from. Those that leave a segment
 // nearest to its own size are first.
 pub fn Trellis.sources(self, point: Point) -> List<Point> {
   at = point.at
@@ -116,7 +116,7 @@ pub fn Trellis.sources(self, point: Point) -> List<Point> {
 
 data Cheapest { cost: Int, sizes: u8 }
 
-// Finds the cheapest sizes for a piece that ends here and was sent with `sent_size` bits. `costs`
+// Finds the cheapest sizes for a segment that ends here and was sent with `sent_size` bits. `costs`
 // has the costs of the points where it could start. No size that costs over `limit` is returned.
 inline fn cheapest(
   costs: Ring,
@@ -130,7 +130,7 @@ inline fn cheapest(
     change = n - max_size_change
     before = costs.back(sent_size + change)
 
-    // Besides saving work, this rules out any piece that would start before the stream does.
+    // Besides saving work, this rules out any segment that would start before the stream does.
     if before == unreachable or before + change.abs() * slip_cost > best.cost { continue }
 
     cost = before + slips_to(sent_size + change) * slip_cost

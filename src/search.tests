@@ -1,17 +1,17 @@
 import ./helpers { Fault, damaged }
-import ./model { Piece, best_of, best_readings }
+import ./model { Segment, best_of, best_readings }
 import ./stream { StreamCode }
 
 // Lists the paths to a point. `gap_end` is where the gap closes, if the point is in one.
-fn Trellis.readings(self, point: Point, gap_end: Int) -> List<List<Piece>> {
+fn Trellis.readings(self, point: Point, gap_end: Int) -> List<List<Segment>> {
   if point == (Point { at: 0, state: :block_start }) { return [[]] }
-  var all = List<List<Piece>>()
+  var all = List<List<Segment>>()
   for source in @sources(point) {
-    last: List<Piece> = match (source.state, point.state) {
+    last: List<Segment> = match (source.state, point.state) {
       (:in_gap, _) => []
-      (_, :in_gap) => [Piece { kind: :gap, start: source.at, end: gap_end }]
-      (_, :block_end) => [Piece { kind: :block, start: source.at, end: point.at }]
-      (_, :block_start) => [Piece { kind: :marker, start: source.at, end: point.at }]
+      (_, :in_gap) => [Segment { kind: :gap, start: source.at, end: gap_end }]
+      (_, :block_end) => [Segment { kind: :block, start: source.at, end: point.at }]
+      (_, :block_start) => [Segment { kind: :marker, start: source.at, end: point.at }]
     }
 
     before = @readings(source, if point.state is :in_gap { gap_end } else { point.at })

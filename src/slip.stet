@@ -1,4 +1,4 @@
-// A slip is one dropped or extra bit. It's the only kind of damage that this package repairs.
+// A slip is one dropped or extra bit. It's the only kind of damage that's repaired inside a block.
 
 pub type SlipKind = dropped | extra
 

@@ -31,8 +31,8 @@ pub fn BothWays.decode(self) -> EitherWay {
 fn BothWays.size(self) -> Size { @upright.received.size }
 
 fn BothWays.search(self) -> EitherWay {
-  own = @upright.fit()
-  rival = @flipped.fit()
+  own = @upright.best_readings()
+  rival = @flipped.best_readings()
   if rival.cost < own.cost {
     turned_over = BothWays { upright: @flipped, flipped: @upright }
     EitherWay { report: turned_over.report_on_win(rival.stretches), is_inverted: true }

@@ -11,14 +11,14 @@ fn survives(payload_size: Size) -> Bool {
   message = random_bytes(edit rng, message_size)
 
   var received = List<Bool>(), slips = 0
-  for piece in code.encode_bytes(message).chunks(code.block.size() + marker_size) {
+  for period in code.encode_bytes(message).chunks(code.block.size() + marker_size) {
     at = rng.below(code.block.size())
-    received.extend(piece[..at])
+    received.extend(period[..at])
     if rng.below(2) == 0 {
-      received.extend(piece[at + 1..])
+      received.extend(period[at + 1..])
     } else {
       received.push(rng.below(2) == 1)
-      received.extend(piece[at..])
+      received.extend(period[at..])
     }
 
     slips += 1
