@@ -1,4 +1,5 @@
 import random
+import ./block { BlockCode }
 import ./helpers {
   Fault, all_slips, all_words, bits, damaged, edit_distance, random_bits, random_fault,
 }
@@ -66,7 +67,6 @@ test "the report on a damaged payload that repeats is the model's" {
   set_time_limit(120s)
   (size, remainder, pattern) = each((2, 3, "0110"), (3, 1, "001"), (3, 3, "1010"), (5, 4, "010"))
   code = StreamCode.new(BlockCode.new(size, remainder), pattern)
-  separator = Marker.new(pattern)
   var rng = random.new(size), contradicted = 0
   for round in 0..100 {
     runs = List.filled_by(2, _ => List.filled(4, random_bits(edit rng, size)).join([]))
@@ -74,9 +74,9 @@ test "the report on a damaged payload that repeats is the model's" {
     received = damaged(code.encode(runs.join([])), faults)
     expect agrees_with_model(code, pattern, received)
 
-    reader = Decoder { code: code.block, marker: separator, received }
-    stretches = boundaries.find(Trellis.new(code.block, separator, received), received.size)
-    if reader.parts_of(stretches) != code.decode(received).parts { contradicted += 1 }
+    reader = code.reader(received)
+    stretches = best_readings(reader).stretches
+    if parts_of(reader, stretches) != code.decode(received).parts { contradicted += 1 }
   }
 
   expect contradicted >= 10
@@ -107,14 +107,12 @@ test "the shortcut for undamaged streams agrees with the search" (
   payload: [Bool; 12],
   fault: Fault?,
 ) {
-  code = BlockCode.new(each(1, 4), remainder: each(0, 1))
-  pattern = each("010", "0011")
-  sent = StreamCode.new(code, pattern).encode(payload)
+  code = StreamCode.new(BlockCode.new(each(1, 4), remainder: each(0, 1)), each("010", "0011"))
+  sent = code.encode(payload)
   received = if fault is some(one) { damaged(sent, [one]) } else { sent }
-  separator = Marker.new(pattern)
-  reader = Decoder { code, marker: separator, received }
-  match reader.read_undamaged() {
-    some(quick) => { expect quick == reader.search() }
+  reader = code.reader(received)
+  match read_undamaged(reader) {
+    some(quick) => { expect quick == search_for_report(reader) }
     none => { expect received != sent }
   }
 }

@@ -5,7 +5,6 @@
 
 import ./beam { Beam }
 import ./bit_list
-import ./decoder { Decoder }
 import ./frame { Frame, PieceSize, sync_word }
 import ./opening
 import ./packed { Packed }
@@ -75,12 +74,13 @@ fn Finder.sighting_of(self, take reading: Reading) -> Sighting {
   first = @outer_marker(blocks[0].start, :before)
   last = @outer_marker(blocks[blocks.size - 1].end, :after)
 
+  reader = @code.reader(@capture)
   var repairs = List<Repair>(), slips = @marker_slips(first)
-  if @reader().marker_repair(first) is some(repair) { repairs.push(repair) }
+  if reader.marker_repair(first) is some(repair) { repairs.push(repair) }
   for index, extent in blocks {
     marker = if blocks.get(index + 1) is some(next) { extent.between(next) } else { last }
-    if @reader().block_repair(extent) is some(repair) { repairs.push(repair) }
-    if @reader().marker_repair(marker) is some(repair) { repairs.push(repair) }
+    if reader.block_repair(extent) is some(repair) { repairs.push(repair) }
+    if reader.marker_repair(marker) is some(repair) { repairs.push(repair) }
     slips += Int(extent.size() != @code.block.size()) + @marker_slips(marker)
   }
 
@@ -110,8 +110,4 @@ fn Finder.beside(self, edge: Size, side: Side, size: Size) -> Span {
 
 fn Finder.marker_slips(self, extent: Span) -> Int {
   @code.marker.slips_to(bit_list.to_number(@capture[extent.start..extent.end]), extent.size())
-}
-
-fn Finder.reader(self) -> Decoder {
-  Decoder { code: @code.block, marker: @code.marker, received: @capture }
 }

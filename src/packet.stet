@@ -77,9 +77,9 @@ pub fn PacketCode.encode(
 
 // Finds the packets in a capture, and puts their messages together. Any bits at all get an answer.
 pub fn PacketCode.decode(self, capture: [Bool]) -> Reception {
-  spec reader = Finder { code: @stream, piece_size: @piece_size, capture }
+  spec receiver = Finder { code: @stream, piece_size: @piece_size, capture }
 
-  claim assembly.are_labeled_by(result.messages, reader.find())
+  claim assembly.are_labeled_by(result.messages, receiver.find())
 
   sightings = Finder { code: @stream, piece_size: @piece_size, capture }.find()
   Reception {

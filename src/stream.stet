@@ -2,10 +2,11 @@
 
 import ./bit_list
 import ./block { BlockCode, WrongPayloadSize }
-import ./decoder { Decoder }
+import ./decoder
 import ./layout { is_stream, stream_payload }
 import ./marker { Marker, MarkerError }
 import ./padding
+import ./reader { Reader }
 import ./report { Ambiguous, CertainBlock, Report }
 import ./wiring { BothWays, EitherWay }
 
@@ -57,24 +58,22 @@ pub fn StreamCode.encode(self, payload: [Bool]) -> List<Bool> fails WrongPayload
 
 // Finds and repairs the blocks of a whole stream. Any bits at all get a report.
 pub fn StreamCode.decode(self, received: [Bool]) -> Report {
-  spec reader = Decoder { code: @block, marker: @marker, received }
+  spec reader = @reader(received)
 
   claim if @is_undamaged(received) { result.is_clean(@payload_of(received)) }
-  claim reader.bears_out(result.parts) and decoder.doubts_beside_losses(result.parts)
-  claim reader.lists_every_repair(result.parts, result.repairs)
-  claim reader.invents_no_repair(result.parts, result.repairs)
-  claim reader.salvages_nothing_contradicted(result.parts)
+  claim decoder.bears_out(reader, result.parts) and decoder.doubts_beside_losses(result.parts)
+  claim decoder.lists_every_repair(reader, result.parts, result.repairs)
+  claim decoder.invents_no_repair(reader, result.parts, result.repairs)
+  claim decoder.salvages_nothing_contradicted(reader, result.parts)
 
-  Decoder { code: @block, marker: @marker, received }.decode()
+  decoder.decode(@reader(received))
 }
 
 // Decodes a whole stream that may have had every bit flipped. The report is what `decode` gives for
 // the way up that fits better. If both fit equally well, it's certain only of what they agree on.
 // Once any part is in doubt, intact rows count against a block whichever way up they are.
 pub fn StreamCode.decode_either_way(self, received: [Bool]) -> EitherWay {
-  spec other_way = layout.flipped(received)
-  spec as_arrived = Decoder { code: @block, marker: @marker, received }
-  spec turned_over = Decoder { code: @block, marker: @marker, received: other_way }
+  spec flipped = layout.flipped(received)
   spec is_settled =
     @shows_way_up(received.size) or result.report.parts.all(part => part is :certain(_))
 
@@ -82,29 +81,24 @@ pub fn StreamCode.decode_either_way(self, received: [Bool]) -> EitherWay {
     not result.is_inverted and if is_settled { result.report.is_clean(@payload_of(received)) }
   }
 
-  claim if @is_undamaged(other_way) and is_settled {
-    result.report.is_clean(@payload_of(other_way))
-  }
+  claim if @is_undamaged(flipped) and is_settled { result.report.is_clean(@payload_of(flipped)) }
 
-  claim if @is_undamaged(other_way) and @shows_way_up(received.size) {
+  claim if @is_undamaged(flipped) and @shows_way_up(received.size) {
     result.is_inverted == not received.is_empty()
   }
 
   claim if result.is_inverted {
-    turned_over.supports(result.report)
+    decoder.supports(@reader(flipped), result.report)
   } else {
-    as_arrived.supports(result.report)
+    decoder.supports(@reader(received), result.report)
   }
 
   // Whichever way up is chosen may be wrong, so the rows of both have a say in what's salvaged.
-  claim as_arrived.salvages_nothing_contradicted(result.report.parts)
-  claim turned_over.salvages_nothing_contradicted(result.report.parts)
+  claim decoder.salvages_nothing_contradicted(@reader(received), result.report.parts)
+  claim decoder.salvages_nothing_contradicted(@reader(flipped), result.report.parts)
 
   proof layout.stream_has_one_way_up(@block, @marker.bits, received)
-  opposite = received.map(bit => not bit)
-  upright = Decoder { code: @block, marker: @marker, received }
-  flipped = Decoder { code: @block, marker: @marker, received: opposite }
-  BothWays { upright, flipped }.decode()
+  BothWays { upright: @reader(received), flipped: @reader(received.map(bit => not bit)) }.decode()
 }
 
 // Encodes any number of bytes, and pads them to fill the last block.
@@ -135,6 +129,10 @@ pub fn StreamCode.bytes_of(self, decoded: Report) -> List<u8> fails Ambiguous | 
   bit_list.to_bytes(message) else fail BadPadding {}
 }
 
+internal fn StreamCode.reader(self, received: [Bool]) -> Reader {
+  Reader { code: @block, marker: @marker, received }
+}
+
 // The claims above are written in these terms.
 
 spec fn StreamCode.is_undamaged(self, bits: [Bool]) -> Bool {
@@ -160,5 +158,5 @@ spec fn StreamCode.carries(self, payload: [Bool], message: [u8]) -> Bool {
 
 // Whether an intact row in these bits overlaps the block, and says something else.
 pub spec fn is_contradicted_in(code: StreamCode, bits: [Bool], found: CertainBlock) -> Bool {
-  (Decoder { code: code.block, marker: code.marker, received: bits }).is_contradicted(found)
+  decoder.is_contradicted(code.reader(bits), found)
 }

@@ -1,7 +1,8 @@
 // Decodes a stream that may have had every bit flipped, as it does if a pair's wires are swapped.
 
 import ./boundaries { Stretch }
-import ./decoder { Decoder }
+import ./decoder
+import ./reader { Reader }
 import ./report { Part, Report, UncertainBlock }
 import ./rows
 import ./span { Span }
@@ -10,13 +11,13 @@ import ./span { Span }
 // candidates and repaired bits are then those of the flipped bits, which is the sender's way up.
 pub data EitherWay { report: Report, is_inverted: Bool }
 
-// Each decoder has the other's bits, all flipped.
-pub data BothWays { upright: Decoder, flipped: Decoder }
+// Each reader has the other's bits, all flipped.
+pub data BothWays { upright: Reader, flipped: Reader }
   where upright.code == flipped.code and upright.received.size == flipped.received.size
 
 pub fn BothWays.decode(self) -> EitherWay {
   // Only an undamaged stream costs nothing, so no search is needed to know that it fits best.
-  match (@upright.read_undamaged(), @flipped.read_undamaged()) {
+  match (decoder.read_undamaged(@upright), decoder.read_undamaged(@flipped)) {
     (none, none) => @search()
     (some(own), none) => EitherWay { report: own, is_inverted: false }
     (none, some(rival)) => EitherWay { report: rival, is_inverted: true }
@@ -31,8 +32,8 @@ pub fn BothWays.decode(self) -> EitherWay {
 fn BothWays.size(self) -> Size { @upright.received.size }
 
 fn BothWays.search(self) -> EitherWay {
-  own = @upright.best_readings()
-  rival = @flipped.best_readings()
+  own = decoder.best_readings(@upright)
+  rival = decoder.best_readings(@flipped)
   if rival.cost < own.cost {
     turned_over = BothWays { upright: @flipped, flipped: @upright }
     EitherWay { report: turned_over.report_on_win(rival.stretches), is_inverted: true }
@@ -45,17 +46,19 @@ fn BothWays.search(self) -> EitherWay {
 
 // The upright bits fit better, but a payload that repeats can do that by chance.
 fn BothWays.report_on_win(self, stretches: [Stretch]) -> Report {
-  claim @upright.supports(result) and @flipped.salvages_nothing_contradicted(result.parts)
+  claim decoder.supports(@upright, result)
+    and decoder.salvages_nothing_contradicted(@flipped, result.parts)
 
-  var parts = @upright.parts_of(stretches)
+  var parts = decoder.parts_of(@upright, stretches)
   @doubt_contradicted(edit parts, stretches.map(stretch => stretch.covered()))
-  repairs = @upright.repairs(parts)
+  repairs = decoder.repairs_of(@upright, parts)
   Report { parts, repairs }
 }
 
 // Neither way up may be given as the answer, so this keeps only what they agree on.
 fn BothWays.report_on_tie(self, own: [Stretch], rivals: [Stretch]) -> Report {
-  claim @upright.supports(result) and @flipped.salvages_nothing_contradicted(result.parts)
+  claim decoder.supports(@upright, result)
+    and decoder.salvages_nothing_contradicted(@flipped, result.parts)
 
   own_stretches = boundaries.lined_up_with(own, rivals, @size())
   rival_stretches = boundaries.lined_up_with(rivals, own, @size())
@@ -64,19 +67,19 @@ fn BothWays.report_on_tie(self, own: [Stretch], rivals: [Stretch]) -> Report {
     index => own_stretches[index].covered().joined(rival_stretches[index].covered()),
   )
 
-  own_parts = @upright.parts_of(own_stretches)
-  prove @upright.bears_out(own_parts)
-  var parts = agreed_parts(own_parts, @flipped.parts_of(rival_stretches), covered)
+  own_parts = decoder.parts_of(@upright, own_stretches)
+  prove decoder.bears_out(@upright, own_parts)
+  var parts = agreed_parts(own_parts, decoder.parts_of(@flipped, rival_stretches), covered)
 
   // Intact rows only count once something is in doubt, which may be by a disagreement alone.
   @doubt_contradicted(edit parts, covered)
-  repairs = @upright.repairs(parts)
+  repairs = decoder.repairs_of(@upright, parts)
   Report { parts, repairs }
 }
 
-// Does what `Decoder.doubt_contradicted` does, with the intact rows of both ways up.
+// Does what `decoder.doubt_contradicted` does, with the intact rows of both ways up.
 fn BothWays.doubt_contradicted(self, edit parts: List<Part>, covered: [Span]) {
-  proved require @upright.bears_out(parts)
+  proved require decoder.bears_out(@upright, parts)
   claim parts.size == (old parts).size
   claim if (old parts).all(part => part is :certain(_)) {
     parts == old parts
@@ -93,8 +96,8 @@ fn BothWays.doubt_contradicted(self, edit parts: List<Part>, covered: [Span]) {
     invariant every earlier in 0..index { @follows_rows((old parts)[earlier], parts[earlier]) }
 
     :certain(found) = parts[index] else continue
-    own = @upright.candidates_for(found, source, own_rows)
-    rivals = @flipped.candidates_for(found, source, rival_rows)
+    own = decoder.candidates_for(@upright, found, source, own_rows)
+    rivals = decoder.candidates_for(@flipped, found, source, rival_rows)
     if own.size > 1 or rivals.size > 1 {
       candidates = Set.of(own + rivals).keys()
       parts[index] = :uncertain(UncertainBlock { span: covered[index], candidates })
@@ -142,7 +145,7 @@ fn payloads_of(part: Part) -> List<List<Bool>> {
 // Whether a part has been put in doubt if any row contradicts it, and is otherwise unchanged.
 spec fn BothWays.follows_rows(self, before: Part, after: Part) -> Bool {
   if before is :certain(found)
-      and (@upright.is_contradicted(found) or @flipped.is_contradicted(found)) {
+      and (decoder.is_contradicted(@upright, found) or decoder.is_contradicted(@flipped, found)) {
     after is :uncertain(_)
   } else {
     after == before
