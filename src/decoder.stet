@@ -13,10 +13,7 @@ pub fn decode(reader: Reader) -> Report {
     result.is_clean(stream_payload(reader.code, reader.marker.bits, reader.received))
   }
 
-  claim bears_out(reader, result.parts) and doubts_beside_losses(result.parts)
-  claim lists_every_repair(reader, result.parts, result.repairs)
-  claim invents_no_repair(reader, result.parts, result.repairs)
-  claim salvages_nothing_contradicted(reader, result.parts)
+  claim supports(reader, result)
 
   // An undamaged stream never reaches the search, which isn't proved not to panic.
   claim if is_stream(reader.code, reader.marker.bits, reader.received) {
@@ -81,10 +78,7 @@ pub fn read_undamaged(reader: Reader) -> Report? {
 }
 
 fn search_for_report(reader: Reader) -> Report {
-  claim bears_out(reader, result.parts) and doubts_beside_losses(result.parts)
-  claim lists_every_repair(reader, result.parts, result.repairs)
-  claim invents_no_repair(reader, result.parts, result.repairs)
-  claim salvages_nothing_contradicted(reader, result.parts)
+  claim supports(reader, result)
 
   stretches = best_readings(reader).stretches
   var parts = parts_of(reader, stretches)

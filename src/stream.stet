@@ -58,13 +58,8 @@ pub fn StreamCode.encode(self, payload: [Bool]) -> List<Bool> fails WrongPayload
 
 // Finds and repairs the blocks of a whole stream. Any bits at all get a report.
 pub fn StreamCode.decode(self, received: [Bool]) -> Report {
-  spec reader = @reader(received)
-
   claim if @is_undamaged(received) { result.is_clean(@payload_of(received)) }
-  claim decoder.bears_out(reader, result.parts) and decoder.doubts_beside_losses(result.parts)
-  claim decoder.lists_every_repair(reader, result.parts, result.repairs)
-  claim decoder.invents_no_repair(reader, result.parts, result.repairs)
-  claim decoder.salvages_nothing_contradicted(reader, result.parts)
+  claim decoder.supports(@reader(received), result)
 
   decoder.decode(@reader(received))
 }
