@@ -3,78 +3,26 @@
 import ./boundaries { Extents, Stretch }
 import ./layout { is_row_block, is_stream, stream_payload }
 import ./reader { Reader }
-import ./report { CertainBlock, Part, Repair, Report, UncertainBlock }
+import ./repairs { invents_no_repair, lists_every_repair, repairs_of }
+import ./report { CertainBlock, Part, Report, UncertainBlock }
 import ./rows { are_block_starts }
 import ./search { Trellis }
 import ./span { Span }
+import ./undamaged { read_undamaged }
 
 pub fn decode(reader: Reader) -> Report {
-  claim if is_stream(reader.code, reader.marker.bits, reader.received) {
+  spec is_undamaged = is_stream(reader.code, reader.marker.bits, reader.received)
+
+  claim if is_undamaged {
     result.is_clean(stream_payload(reader.code, reader.marker.bits, reader.received))
   }
 
   claim supports(reader, result)
 
   // An undamaged stream never reaches the search, which isn't proved not to panic.
-  claim if is_stream(reader.code, reader.marker.bits, reader.received) {
-    search_for_report never called
-  }
+  claim if is_undamaged { search_for_report never called }
 
   read_undamaged(reader) else search_for_report(reader)
-}
-
-// Only one reading can cost nothing, so if there is one, there's no need to look for its rivals.
-pub fn read_undamaged(reader: Reader) -> Report? {
-  spec is_undamaged = is_stream(reader.code, reader.marker.bits, reader.received)
-
-  claim never panics
-  claim terminates
-  claim (result is not none) == is_undamaged
-  claim if result is some(decoded) {
-    decoded.is_clean(stream_payload(reader.code, reader.marker.bits, reader.received))
-  }
-
-  claim if result is some(decoded) {
-    bears_out(reader, decoded.parts) and lists_every_repair(reader, decoded.parts, [])
-  }
-
-  if reader.received.is_empty() { return Report { parts: [], repairs: [] } }
-
-  proof if is_undamaged {
-    layout.stream_ends_with_block(reader.code, reader.marker.bits, reader.received)
-  }
-
-  period = reader.code.size() + reader.marker.size()
-  if reader.received.size % period != reader.code.size() { return none }
-
-  var parts = List<Part>()
-  for start in 0..reader.received.size by period {
-    spec done = reader.received[..max(start - reader.marker.size(), 0)]
-
-    invariant is_stream(reader.code, reader.marker.bits, done)
-    invariant parts.all(part => part is :certain(_)) and bears_out(reader, parts)
-    invariant lists_every_repair(reader, parts, [])
-    invariant if parts.last() is some(last) { last.span().end == start - reader.marker.size() }
-    invariant parts.flat_map(part => part.certain_bits())
-      == stream_payload(reader.code, reader.marker.bits, done)
-
-    // The invariants can be proved without these two steps, but only by a long search.
-    proof layout.block_fits(reader.code.size(), reader.marker.size(), reader.received.size, start)
-    proof layout.with_next_block(reader.code, reader.marker.bits, reader.received, start)
-    proof if is_undamaged {
-      layout.stream_can_be_cut(reader.code, reader.marker.bits, reader.received, start)
-    }
-
-    if start > 0 and reader.received[start - reader.marker.size()..start] != reader.marker.bits {
-      return none
-    }
-
-    extent = Span { start, end: start + reader.code.size() }
-    decoded = try reader.block_at(extent)
-    parts.push(:certain(CertainBlock { span: extent, payload: decoded.payload }))
-  }
-
-  Report { parts, repairs: [] }
 }
 
 fn search_for_report(reader: Reader) -> Report {
@@ -182,7 +130,7 @@ fn is_framed(reader: Reader, stretches: [Stretch], index: Size, extent: Span) ->
 // reading can be the cheapest. So once any part is in doubt, so is each block that an intact row
 // contradicts.
 fn doubt_contradicted(reader: Reader, edit parts: List<Part>, stretches: [Stretch]) {
-  proved require bears_out(reader, parts)
+  proved require reader.bears_out(parts)
   claim parts.size == (old parts).size
   claim if (old parts).all(part => part is :certain(_)) {
     parts == old parts
@@ -249,30 +197,11 @@ pub fn candidates_for(
   candidates
 }
 
-pub fn repairs_of(reader: Reader, parts: [Part]) -> List<Repair> {
-  proved require bears_out(reader, parts)
-  claim lists_every_repair(reader, parts, result) and invents_no_repair(reader, parts, result)
-
-  var repairs = List<Repair>()
-  for index, part in parts {
-    invariant every earlier in 0..index { lists_repairs_at(reader, parts, earlier, repairs) }
-
-    :certain(current) = part else continue
-    if reader.block_repair(current.span) is some(repair) { repairs.push(repair) }
-
-    some(:certain(next)) = parts.get(index + 1) else continue
-    between = Span { start: current.span.end, end: next.span.start }
-    if reader.marker_repair(between) is some(repair) { repairs.push(repair) }
-  }
-
-  repairs
-}
-
 // The claims above are written in these terms.
 
 // Whether a report keeps the promises that `decode` makes for any received bits.
 pub spec fn supports(reader: Reader, decoded: Report) -> Bool {
-  bears_out(reader, decoded.parts)
+  reader.bears_out(decoded.parts)
     and doubts_beside_losses(decoded.parts)
     and lists_every_repair(reader, decoded.parts, decoded.repairs)
     and invents_no_repair(reader, decoded.parts, decoded.repairs)
@@ -293,13 +222,6 @@ spec fn vouches_for(reader: Reader, beside: Stretch?, extent: Span) -> Bool {
   extent.end - extent.start == reader.code.size()
     or start > end
     or not reader.is_garbled(Span { start, end })
-}
-
-// Whether the received bits bear out the payload of each certain block.
-pub spec fn bears_out(reader: Reader, parts: [Part]) -> Bool {
-  every part in parts {
-    if part is :certain(found) { reader.reads_as(found.span, found.payload) }
-  }
 }
 
 pub spec fn doubts_beside_losses(parts: [Part]) -> Bool {
@@ -365,37 +287,4 @@ spec fn overlaps_row_block(reader: Reader, extent: Span, start: Int) -> Bool {
 
 spec fn payload_from(reader: Reader, start: Int) -> [Bool] {
   reader.code.payload_of(reader.received.slice(start, start + reader.code.size()) else [])
-}
-
-// Whether each certain block, and each marker between two of those, is intact or has its repair.
-pub spec fn lists_every_repair(reader: Reader, parts: [Part], repairs: [Repair]) -> Bool {
-  every index in 0..parts.size { lists_repairs_at(reader, parts, index, repairs) }
-}
-
-spec fn lists_repairs_at(reader: Reader, parts: [Part], index: Int, repairs: [Repair]) -> Bool {
-  some(:certain(found)) = parts.get(index) else return true
-  covers_block = reader.mends(found.span, none, found.payload)
-    or any repair in repairs { reader.is_block_repair(repair, found.span, found.payload) }
-
-  some(:certain(next)) = parts.get(index + 1) else return covers_block
-  if found.span.end > next.span.start { return false }
-  between = Span { start: found.span.end, end: next.span.start }
-  covers_block
-    and (reader.is_marker(between)
-      or any repair in repairs { reader.is_marker_repair(repair, between) })
-}
-
-// Whether each repair is the right one for a certain block, or for a marker between two of those.
-pub spec fn invents_no_repair(reader: Reader, parts: [Part], repairs: [Repair]) -> Bool {
-  every repair in repairs {
-    any index in 0..parts.size { is_repair_at(reader, parts, index, repair) }
-  }
-}
-
-spec fn is_repair_at(reader: Reader, parts: [Part], index: Int, repair: Repair) -> Bool {
-  some(:certain(found)) = parts.get(index) else return false
-  reader.is_block_repair(repair, found.span, found.payload)
-    or (parts.get(index + 1) is some(:certain(next))
-      and found.span.end <= next.span.start
-      and reader.is_marker_repair(repair, Span { start: found.span.end, end: next.span.start }))
 }

@@ -2,7 +2,7 @@
 
 import ./block { BlockCode, DecodedBlock, is_possible, repaired }
 import ./marker { Marker }
-import ./report { Repair }
+import ./report { Part, Repair }
 import ./slip { Slip }
 import ./span { Span }
 
@@ -66,6 +66,13 @@ pub spec fn Reader.mends(self, extent: Span, repair: Slip?, payload: [Bool]) -> 
 // Whether the bits of a span are within one slip of the block for this payload.
 pub spec fn Reader.reads_as(self, extent: Span, payload: [Bool]) -> Bool {
   any repair: Slip? { @mends(extent, repair, payload) }
+}
+
+// Whether the received bits bear out the payload of each certain block.
+pub spec fn Reader.bears_out(self, parts: [Part]) -> Bool {
+  every part in parts {
+    if part is :certain(found) { @reads_as(found.span, found.payload) }
+  }
 }
 
 pub spec fn Reader.is_block_repair(self, repair: Repair, extent: Span, payload: [Bool]) -> Bool {

@@ -3,9 +3,11 @@
 import ./boundaries { Stretch }
 import ./decoder
 import ./reader { Reader }
+import ./repairs { repairs_of }
 import ./report { Part, Report, UncertainBlock }
 import ./rows
 import ./span { Span }
+import ./undamaged { read_undamaged }
 
 // `is_inverted` is true only if the bits fit better with every one flipped. The report's payloads,
 // candidates and repaired bits are then those of the flipped bits, which is the sender's way up.
@@ -17,7 +19,7 @@ pub data BothWays { upright: Reader, flipped: Reader }
 
 pub fn BothWays.decode(self) -> EitherWay {
   // Only an undamaged stream costs nothing, so no search is needed to know that it fits best.
-  match (decoder.read_undamaged(@upright), decoder.read_undamaged(@flipped)) {
+  match (read_undamaged(@upright), read_undamaged(@flipped)) {
     (none, none) => @search()
     (some(own), none) => EitherWay { report: own, is_inverted: false }
     (none, some(rival)) => EitherWay { report: rival, is_inverted: true }
@@ -51,7 +53,7 @@ fn BothWays.report_on_win(self, stretches: [Stretch]) -> Report {
 
   var parts = decoder.parts_of(@upright, stretches)
   @doubt_contradicted(edit parts, stretches.map(stretch => stretch.covered()))
-  repairs = decoder.repairs_of(@upright, parts)
+  repairs = repairs_of(@upright, parts)
   Report { parts, repairs }
 }
 
@@ -68,18 +70,18 @@ fn BothWays.report_on_tie(self, own: [Stretch], rivals: [Stretch]) -> Report {
   )
 
   own_parts = decoder.parts_of(@upright, own_stretches)
-  prove decoder.bears_out(@upright, own_parts)
+  prove @upright.bears_out(own_parts)
   var parts = agreed_parts(own_parts, decoder.parts_of(@flipped, rival_stretches), covered)
 
   // Intact rows only count once something is in doubt, which may be by a disagreement alone.
   @doubt_contradicted(edit parts, covered)
-  repairs = decoder.repairs_of(@upright, parts)
+  repairs = repairs_of(@upright, parts)
   Report { parts, repairs }
 }
 
 // Does what `decoder.doubt_contradicted` does, with the intact rows of both ways up.
 fn BothWays.doubt_contradicted(self, edit parts: List<Part>, covered: [Span]) {
-  proved require decoder.bears_out(@upright, parts)
+  proved require @upright.bears_out(parts)
   claim parts.size == (old parts).size
   claim if (old parts).all(part => part is :certain(_)) {
     parts == old parts
