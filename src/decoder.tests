@@ -4,6 +4,7 @@ import ./helpers {
   Fault, all_slips, all_words, bits, damaged, edit_distance, random_bits, random_fault,
 }
 import ./model_report { Model }
+import ./span { Span }
 import ./stream { StreamCode }
 
 // Compares the whole report: each part with its span and payloads, and each repair.

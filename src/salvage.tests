@@ -3,8 +3,7 @@ import codec
 import ./bit_list
 import ./fixtures { code_for }
 import ./helpers { with_all_flipped, with_dropped, with_flipped }
-import ./report { Ambiguous, Part }
-import ./span { Span }
+import ./report { Ambiguous }
 import ./stream { StreamCode }
 
 fn hex(payload: [Bool]) -> Text {

@@ -8,6 +8,7 @@ import ./marker { Marker, MarkerError }
 import ./padding
 import ./reader { Reader }
 import ./report { Ambiguous, CertainBlock, Report }
+import ./salvage { is_contradicted, salvages_nothing_contradicted }
 import ./wiring { BothWays, EitherWay }
 
 // In trials, eight bits let far less noise pass for blocks than six did, and this pattern left the
@@ -89,8 +90,8 @@ pub fn StreamCode.decode_either_way(self, received: [Bool]) -> EitherWay {
   }
 
   // Whichever way up is chosen may be wrong, so the rows of both have a say in what's salvaged.
-  claim decoder.salvages_nothing_contradicted(@reader(received), result.report.parts)
-  claim decoder.salvages_nothing_contradicted(@reader(flipped), result.report.parts)
+  claim salvages_nothing_contradicted(@reader(received), result.report.parts)
+  claim salvages_nothing_contradicted(@reader(flipped), result.report.parts)
 
   proof layout.stream_has_one_way_up(@block, @marker.bits, received)
   BothWays { upright: @reader(received), flipped: @reader(received.map(bit => not bit)) }.decode()
@@ -153,5 +154,5 @@ spec fn StreamCode.carries(self, payload: [Bool], message: [u8]) -> Bool {
 
 // Whether an intact row in these bits overlaps the block, and says something else.
 pub spec fn is_contradicted_in(code: StreamCode, bits: [Bool], found: CertainBlock) -> Bool {
-  decoder.is_contradicted(code.reader(bits), found)
+  is_contradicted(code.reader(bits), found)
 }

@@ -6,8 +6,10 @@ import ./reader { Reader }
 import ./repairs { repairs_of }
 import ./report { Part, Report, UncertainBlock }
 import ./rows
+import ./salvage { candidates_for, is_contradicted, salvages_nothing_contradicted }
 import ./span { Span }
 import ./undamaged { read_undamaged }
+import ./verdicts { parts_of }
 
 // `is_inverted` is true only if the bits fit better with every one flipped. The report's payloads,
 // candidates and repaired bits are then those of the flipped bits, which is the sender's way up.
@@ -48,10 +50,9 @@ fn BothWays.search(self) -> EitherWay {
 
 // The upright bits fit better, but a payload that repeats can do that by chance.
 fn BothWays.report_on_win(self, stretches: [Stretch]) -> Report {
-  claim decoder.supports(@upright, result)
-    and decoder.salvages_nothing_contradicted(@flipped, result.parts)
+  claim decoder.supports(@upright, result) and salvages_nothing_contradicted(@flipped, result.parts)
 
-  var parts = decoder.parts_of(@upright, stretches)
+  var parts = parts_of(@upright, stretches)
   @doubt_contradicted(edit parts, stretches.map(stretch => stretch.covered()))
   repairs = repairs_of(@upright, parts)
   Report { parts, repairs }
@@ -59,8 +60,7 @@ fn BothWays.report_on_win(self, stretches: [Stretch]) -> Report {
 
 // Neither way up may be given as the answer, so this keeps only what they agree on.
 fn BothWays.report_on_tie(self, own: [Stretch], rivals: [Stretch]) -> Report {
-  claim decoder.supports(@upright, result)
-    and decoder.salvages_nothing_contradicted(@flipped, result.parts)
+  claim decoder.supports(@upright, result) and salvages_nothing_contradicted(@flipped, result.parts)
 
   own_stretches = boundaries.lined_up_with(own, rivals, @size())
   rival_stretches = boundaries.lined_up_with(rivals, own, @size())
@@ -69,9 +69,9 @@ fn BothWays.report_on_tie(self, own: [Stretch], rivals: [Stretch]) -> Report {
     index => own_stretches[index].covered().joined(rival_stretches[index].covered()),
   )
 
-  own_parts = decoder.parts_of(@upright, own_stretches)
+  own_parts = parts_of(@upright, own_stretches)
   prove @upright.bears_out(own_parts)
-  var parts = agreed_parts(own_parts, decoder.parts_of(@flipped, rival_stretches), covered)
+  var parts = agreed_parts(own_parts, parts_of(@flipped, rival_stretches), covered)
 
   // Intact rows only count once something is in doubt, which may be by a disagreement alone.
   @doubt_contradicted(edit parts, covered)
@@ -79,7 +79,7 @@ fn BothWays.report_on_tie(self, own: [Stretch], rivals: [Stretch]) -> Report {
   Report { parts, repairs }
 }
 
-// Does what `decoder.doubt_contradicted` does, with the intact rows of both ways up.
+// Does what `salvage.doubt_contradicted` does, with the intact rows of both ways up.
 fn BothWays.doubt_contradicted(self, edit parts: List<Part>, covered: [Span]) {
   proved require @upright.bears_out(parts)
   claim parts.size == (old parts).size
@@ -98,8 +98,8 @@ fn BothWays.doubt_contradicted(self, edit parts: List<Part>, covered: [Span]) {
     invariant every earlier in 0..index { @follows_rows((old parts)[earlier], parts[earlier]) }
 
     :certain(found) = parts[index] else continue
-    own = decoder.candidates_for(@upright, found, source, own_rows)
-    rivals = decoder.candidates_for(@flipped, found, source, rival_rows)
+    own = candidates_for(@upright, found, source, own_rows)
+    rivals = candidates_for(@flipped, found, source, rival_rows)
     if own.size > 1 or rivals.size > 1 {
       candidates = Set.of(own + rivals).keys()
       parts[index] = :uncertain(UncertainBlock { span: covered[index], candidates })
@@ -147,7 +147,7 @@ fn payloads_of(part: Part) -> List<List<Bool>> {
 // Whether a part has been put in doubt if any row contradicts it, and is otherwise unchanged.
 spec fn BothWays.follows_rows(self, before: Part, after: Part) -> Bool {
   if before is :certain(found)
-      and (decoder.is_contradicted(@upright, found) or decoder.is_contradicted(@flipped, found)) {
+      and (is_contradicted(@upright, found) or is_contradicted(@flipped, found)) {
     after is :uncertain(_)
   } else {
     after == before
