@@ -153,10 +153,6 @@ pub fn inverted_stream_keeps_plain_parts(
   if after == before { return proof_only(true) }
   if after is not :uncertain(_) { return proof_only(false) }
   :certain(found) = before else return proof_only(before is :uncertain(_))
-  prove plain.parts.any(part => part is not :certain(_))
-  prove not stream.is_contradicted_in(code, layout.flipped(received), found)
-  prove stream.is_contradicted_in(code, layout.flipped(received), found)
-    or stream.is_contradicted_in(code, received, found)
   proof_only(stream.is_contradicted_in(code, received, found))
 }
 

@@ -8,7 +8,7 @@ import ./marker { Marker, MarkerError }
 import ./padding
 import ./reader { Reader }
 import ./report { Ambiguous, CertainBlock, Report }
-import ./salvage { is_contradicted, salvages_nothing_contradicted }
+import ./salvage { is_contradicted, loses_only_contradicted, salvages_nothing_contradicted }
 import ./wiring { BothWays, EitherWay }
 
 // In trials, eight bits let far less noise pass for blocks than six did, and this pattern left the
@@ -92,6 +92,13 @@ pub fn StreamCode.decode_either_way(self, received: [Bool]) -> EitherWay {
   // Whichever way up is chosen may be wrong, so the rows of both have a say in what's salvaged.
   claim salvages_nothing_contradicted(@reader(received), result.report.parts)
   claim salvages_nothing_contradicted(@reader(flipped), result.report.parts)
+
+  // Beyond what `decode` would doubt, an inverted stream loses only what upright rows contradict.
+  claim if result.is_inverted {
+    if @decode(flipped) returns plain {
+      loses_only_contradicted(@reader(received), plain, result.report)
+    }
+  }
 
   proof layout.stream_has_one_way_up(@block, @marker.bits, received)
   BothWays { upright: @reader(received), flipped: @reader(received.map(bit => not bit)) }.decode()

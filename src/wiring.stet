@@ -3,10 +3,8 @@
 import ./boundaries { Stretch }
 import ./decoder
 import ./reader { Reader }
-import ./repairs { repairs_of }
 import ./report { Part, Report, UncertainBlock }
-import ./rows
-import ./salvage { candidates_for, is_contradicted, salvages_nothing_contradicted }
+import ./salvage { are_alike, loses_only_contradicted }
 import ./span { Span }
 import ./undamaged { read_undamaged }
 import ./verdicts { parts_of }
@@ -15,7 +13,7 @@ import ./verdicts { parts_of }
 // candidates and repaired bits are then those of the flipped bits, which is the sender's way up.
 pub data EitherWay { report: Report, is_inverted: Bool }
 
-// Each reader has the other's bits, all flipped.
+// `upright` has the bits as they arrived, and `flipped` has every one flipped.
 pub data BothWays { upright: Reader, flipped: Reader }
   where upright.code == flipped.code and upright.received.size == flipped.received.size
 
@@ -36,31 +34,39 @@ pub fn BothWays.decode(self) -> EitherWay {
 fn BothWays.size(self) -> Size { @upright.received.size }
 
 fn BothWays.search(self) -> EitherWay {
-  own = decoder.best_readings(@upright)
-  rival = decoder.best_readings(@flipped)
-  if rival.cost < own.cost {
-    turned_over = BothWays { upright: @flipped, flipped: @upright }
-    EitherWay { report: turned_over.report_on_win(rival.stretches), is_inverted: true }
-  } else if own.cost < rival.cost {
-    EitherWay { report: @report_on_win(own.stretches), is_inverted: false }
-  } else {
-    EitherWay { report: @report_on_tie(own.stretches, rival.stretches), is_inverted: false }
+  claim if result.is_inverted {
+    if decoder.search_for_report(@flipped) returns plain {
+      loses_only_contradicted(@upright, plain, result.report)
+    }
   }
+
+  upright = decoder.best_readings(@upright)
+  flipped = decoder.best_readings(@flipped)
+  report = if flipped.cost < upright.cost {
+    report_on_win(@flipped, @upright, flipped.stretches)
+  } else if upright.cost < flipped.cost {
+    report_on_win(@upright, @flipped, upright.stretches)
+  } else {
+    @report_on_tie(upright.stretches, flipped.stretches)
+  }
+
+  EitherWay { report, is_inverted: flipped.cost < upright.cost }
 }
 
-// The upright bits fit better, but a payload that repeats can do that by chance.
-fn BothWays.report_on_win(self, stretches: [Stretch]) -> Report {
-  claim decoder.supports(@upright, result) and salvages_nothing_contradicted(@flipped, result.parts)
+// A payload that repeats can fit better the wrong way up, so the loser's rows still count.
+fn report_on_win(winner: Reader, loser: Reader, stretches: [Stretch]) -> Report {
+  proved require are_alike([winner, loser])
+  claim decoder.all_support([winner, loser], result)
+  claim if decoder.report_on([winner], stretches) returns plain {
+    loses_only_contradicted(loser, plain, result)
+  }
 
-  var parts = parts_of(@upright, stretches)
-  @doubt_contradicted(edit parts, stretches.map(stretch => stretch.covered()))
-  repairs = repairs_of(@upright, parts)
-  Report { parts, repairs }
+  decoder.report_on([winner, loser], stretches)
 }
 
 // Neither way up may be given as the answer, so this keeps only what they agree on.
 fn BothWays.report_on_tie(self, own: [Stretch], rivals: [Stretch]) -> Report {
-  claim decoder.supports(@upright, result) and salvages_nothing_contradicted(@flipped, result.parts)
+  claim decoder.all_support([@upright, @flipped], result)
 
   own_stretches = boundaries.lined_up_with(own, rivals, @size())
   rival_stretches = boundaries.lined_up_with(rivals, own, @size())
@@ -71,40 +77,10 @@ fn BothWays.report_on_tie(self, own: [Stretch], rivals: [Stretch]) -> Report {
 
   own_parts = parts_of(@upright, own_stretches)
   prove @upright.bears_out(own_parts)
-  var parts = agreed_parts(own_parts, parts_of(@flipped, rival_stretches), covered)
+  parts = agreed_parts(own_parts, parts_of(@flipped, rival_stretches), covered)
 
   // Intact rows only count once something is in doubt, which may be by a disagreement alone.
-  @doubt_contradicted(edit parts, covered)
-  repairs = repairs_of(@upright, parts)
-  Report { parts, repairs }
-}
-
-// Does what `salvage.doubt_contradicted` does, with the intact rows of both ways up.
-fn BothWays.doubt_contradicted(self, edit parts: List<Part>, covered: [Span]) {
-  proved require @upright.bears_out(parts)
-  claim parts.size == (old parts).size
-  claim if (old parts).all(part => part is :certain(_)) {
-    parts == old parts
-  } else {
-    every index in 0..parts.size { @follows_rows((old parts)[index], parts[index]) }
-  }
-
-  if parts.all(part => part is :certain(_)) { return }
-
-  source = @upright.received
-  own_rows = rows.block_starts(@upright.code, @upright.marker.bits, source)
-  rival_rows = rows.block_starts(@flipped.code, @flipped.marker.bits, @flipped.received)
-  for index in 0..parts.size {
-    invariant every earlier in 0..index { @follows_rows((old parts)[earlier], parts[earlier]) }
-
-    :certain(found) = parts[index] else continue
-    own = candidates_for(@upright, found, source, own_rows)
-    rivals = candidates_for(@flipped, found, source, rival_rows)
-    if own.size > 1 or rivals.size > 1 {
-      candidates = Set.of(own + rivals).keys()
-      parts[index] = :uncertain(UncertainBlock { span: covered[index], candidates })
-    }
-  }
+  decoder.finish_report([@upright, @flipped], parts, covered)
 }
 
 // `covered` has the span that each part takes if it's uncertain.
@@ -143,16 +119,6 @@ fn payloads_of(part: Part) -> List<List<Bool>> {
 }
 
 // The claims above are written in these terms.
-
-// Whether a part has been put in doubt if any row contradicts it, and is otherwise unchanged.
-spec fn BothWays.follows_rows(self, before: Part, after: Part) -> Bool {
-  if before is :certain(found)
-      and (is_contradicted(@upright, found) or is_contradicted(@flipped, found)) {
-    after is :uncertain(_)
-  } else {
-    after == before
-  }
-}
 
 // Whether both are certain of one payload.
 spec fn agree(own: Part, rival: Part) -> Bool {
