@@ -1,9 +1,7 @@
-// The package's promises, stated with the calls that a user makes. No call says what an intact row
-// is, so `inverted_stream_keeps_plain_parts` borrows that term from the decoder's claims, and the
-// proofs' steps use inner terms too. This file is here for its proofs, and users can't import it.
+// The package's promises, stated with only the calls that a user makes. Just the proofs' steps look
+// inside. This file is here for its proofs, and users can't import it.
 import ./src/bit_list
 import ./src/block { BlockCode }
-import ./src/layout
 import ./src/packet { PacketCode }
 import ./src/slip { Slip }
 import ./src/stream { StreamCode }
@@ -131,29 +129,6 @@ pub fn inverted_stream_gets_plain_report(code: StreamCode, received: [Bool]) -> 
   not decoded.is_inverted
     or decoded.report == plain
     or plain.parts.any(part => part is not :certain(_))
-}
-
-// If the plain report is partly in doubt, a row in the bits as they arrived may cost more blocks,
-// but nothing else can.
-pub fn inverted_stream_keeps_plain_parts(
-  code: StreamCode,
-  received: [Bool],
-  index: Size,
-) -> ProofOnly<Bool> {
-  claim result
-
-  decoded = code.decode_either_way(received)
-  if not decoded.is_inverted { return proof_only(true) }
-
-  plain = code.decode(over_wires(received, true))
-  if decoded.report.parts.size != plain.parts.size { return proof_only(false) }
-
-  before = plain.parts.get(index) else return proof_only(true)
-  after = decoded.report.parts[index]
-  if after == before { return proof_only(true) }
-  if after is not :uncertain(_) { return proof_only(false) }
-  :certain(found) = before else return proof_only(before is :uncertain(_))
-  proof_only(stream.is_contradicted_in(code, received, found))
 }
 
 fn over_wires(sent: [Bool], is_swapped: Bool) -> List<Bool> {

@@ -7,8 +7,8 @@ import ./layout { is_stream, stream_payload }
 import ./marker { Marker, MarkerError }
 import ./padding
 import ./reader { Reader }
-import ./report { Ambiguous, CertainBlock, Report }
-import ./salvage { is_contradicted, loses_only_contradicted, salvages_nothing_contradicted }
+import ./report { Ambiguous, Report }
+import ./salvage { loses_only_contradicted, salvages_nothing_contradicted }
 import ./wiring { BothWays, EitherWay }
 
 // In trials, eight bits let far less noise pass for blocks than six did, and this pattern left the
@@ -157,9 +157,4 @@ spec fn StreamCode.carries(self, payload: [Bool], message: [u8]) -> Bool {
   size < payload.size
     and bit_list.spells(payload[..size], message)
     and padding.is_padded(payload, payload[..size], @block.payload_size)
-}
-
-// Whether an intact row in these bits overlaps the block, and says something else.
-pub spec fn is_contradicted_in(code: StreamCode, bits: [Bool], found: CertainBlock) -> Bool {
-  is_contradicted(code.reader(bits), found)
 }
