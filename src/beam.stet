@@ -11,7 +11,6 @@
 // by one bit for a block may take its place. But it has the same payload, since a block only looks
 // intact from the bit beside it if all its bits are alike.
 
-import ./packed { Packed }
 import ./slip { max_size_change }
 import ./span { Span }
 import ./stream { StreamCode }
@@ -31,8 +30,8 @@ data Node { at: Size, slips: Int = 0, strain: Int = 0, previous: Size = 0 }
 
 // The first node is the start, and those from `first_end` on are where the readings now end.
 pub type Beam {
-  code: read StreamCode,
-  capture: read Tally,
+  pub readonly code: read StreamCode,
+  pub readonly tally: read Tally,
   starts: [Size],
   nodes: List<Node>,
   first_end: Size = 0,
@@ -41,18 +40,14 @@ pub type Beam {
   // For each block, the indexes of the nodes where it ends, cheapest first. A reading's *rank* is
   // its place among those.
   layers: List<Span> = [],
-
-  // The reading that was traced last, as the index of the node after each block, and its payload.
-  path: List<Size> = [],
-  pub readonly payload: Packed,
 }
 
 // `starts` are all the places where packets seem to start, in order.
-pub fn Beam.new(code: StreamCode, capture: Tally, start: Size, starts: [Size]) -> Beam {
+pub fn Beam.new(code: StreamCode, tally: Tally, start: Size, starts: [Size]) -> Beam {
   var nodes = List<Node>()
   nodes.reserve(4 * max_readings)
   nodes.push(Node { at: start })
-  Beam { code, capture, starts, nodes, payload: Packed.new() }
+  Beam { code, tally, starts, nodes }
 }
 
 // How many blocks it has read.
@@ -76,51 +71,18 @@ fn Node.is_within(self, max_slips: Int?) -> Bool {
   if max_slips is some(limit) { @slips <= limit } else { true }
 }
 
-// Whether some reading's payload starts with these bits. Tiny blocks have many false starts, and
-// this gives up on most after a few blocks.
-pub fn Beam.opens_with(edit self, word: Packed) -> Bool {
-  per_block = @code.block.payload_size
-  for block_count in 1..=word.size.ceil_div(per_block) {
-    size = min(block_count * per_block, word.size)
-    var has_match = false
-    for rank in 0..@count_readings(block_count) {
-      @trace(rank, size)
-      has_match = @payload.number_at(0, size) == word.number_at(0, size)
-      if has_match { break }
-    }
-
-    if not has_match { return false }
-  }
-
-  true
+// Returns the last block of the reading that has this rank after this many blocks.
+pub fn Beam.last_block(self, block_count: Size, rank: Size) -> Span {
+  end = @ends_of(block_count)[rank]
+  Span { start: @nodes[end.previous].at, end: end.at }
 }
 
-// Sets `payload` to the first `size` bits in a reading of just the blocks that hold them. What that
-// shares with the reading that was traced last is kept.
-pub fn Beam.trace(edit self, rank: Size, size: Size) {
-  per_block = @code.block.payload_size
-  block_count = size.ceil_div(per_block)
-  @path.truncate(min(size, @payload.size) / per_block)
-  @path.grow_to(block_count, 0)  // No block ends at node 0.
+// Returns the rank that such a reading had one block earlier.
+pub fn Beam.earlier_rank(self, block_count: Size, rank: Size) -> Size {
+  require block_count >= 2
 
-  var kept = block_count, end = @layers[block_count - 1].start + rank
-  while kept > 0 and @path[kept - 1] != end {
-    kept -= 1
-    @path[kept] = end
-    end = @nodes[@nodes[end].previous].previous
-  }
-
-  @payload.truncate(kept * per_block)
-  for node in @path[kept..] {
-    @capture.copy_payload(@block_before(node), min(per_block, size - @payload.size), edit @payload)
-  }
-}
-
-pub fn Beam.traced_blocks(self) -> List<Span> { @path.map(node => @block_before(node)) }
-
-// Returns the rank that the traced reading had after this many blocks.
-pub fn Beam.traced_rank(self, block_count: Size) -> Size {
-  @path[block_count - 1] - @layers[block_count - 1].start
+  end = @ends_of(block_count)[rank]
+  @nodes[end.previous].previous - @layers[block_count - 2].start
 }
 
 // After `block_count` blocks, one beam had another's readings, each with `extra_slips` more.
@@ -183,12 +145,12 @@ fn Beam.advance(edit self) {
 
 // Returns none for a block that can't be repaired, or for bits that aren't all in the capture.
 fn Beam.slips_in(self, kind: Kind, start: Size, size: Size) -> Int? {
-  if start + size > @capture.bits.size { return none }
+  if start + size > @tally.bits.size { return none }
   if kind is :marker {
-    return @code.marker.slips_to(@capture.bits.number_at(start, size), size)
+    return @code.marker.slips_to(@tally.bits.number_at(start, size), size)
   }
 
-  repair = @capture.repair_of(Span { start, end: start + size }) catch _ { return none }
+  repair = @tally.repair_of(Span { start, end: start + size }) catch _ { return none }
   Int(repair is not none)
 }
 

@@ -1,14 +1,16 @@
 import ./block { BlockCode }
 import ./helpers { all_slips, all_words, bits, with_flipped }
+import ./packed { Packed }
+import ./tracer { Tracer }
 
 fn payloads_read(code: StreamCode, capture: [Bool], block_count: Size) -> List<List<Bool>> {
   tallied = Tally.new(code.block, capture)
-  var beam = Beam.new(code, tallied, 0, []), payloads = List<List<Bool>>()
-  for rank in 0..beam.count_readings(block_count) {
-    beam.trace(rank, block_count * code.block.payload_size)
-    payload = beam.traced_blocks()
-      .flat_map(span => code.block.decode(capture[span.start..span.end]).payload)
-    expect beam.payload == Packed.of(payload)
+  var search = Tracer.new(Beam.new(code, tallied, 0, [])), payloads = List<List<Bool>>()
+  for rank in 0..search.beam.count_readings(block_count) {
+    traced = search.trace(rank, block_count * code.block.payload_size)
+    payload =
+      traced.blocks().flat_map(span => code.block.decode(capture[span.start..span.end]).payload)
+    expect traced.payload == Packed.of(payload)
     payloads.push(payload)
   }
 

@@ -13,6 +13,7 @@ import ./slip { max_size_change }
 import ./span { Span }
 import ./stream { StreamCode }
 import ./tally { Tally }
+import ./tracer { Tracer }
 import ./trails { Reading, Trails }
 
 // This many starts inside a found packet are nearly sure to be its own bytes, and following every
@@ -63,10 +64,26 @@ fn Sighting.is_same_packet(self, later: Sighting) -> Bool {
 // Returns the places from which the sync word can be read, in order.
 fn Finder.starts_in(self, tallied: Tally) -> List<Size> {
   word = Packed.of(sync_word)
-  opening.possible_starts(@code, @capture).filter(start => {
-    var search = Beam.new(@code, tallied, start, [])
-    search.opens_with(word)
-  })
+  opening.possible_starts(@code, @capture).filter(start => @opens_with(word, tallied, start))
+}
+
+// Whether some reading from here has a payload that starts with these bits. Tiny blocks have many
+// false starts, and this gives up on most after a few blocks.
+fn Finder.opens_with(self, word: Packed, tallied: Tally, start: Size) -> Bool {
+  per_block = @code.block.payload_size
+  var search = Tracer.new(Beam.new(@code, tallied, start, []))
+  for block_count in 1..=word.size.ceil_div(per_block) {
+    size = min(block_count * per_block, word.size)
+    var has_match = false
+    for rank in 0..search.beam.count_readings(block_count) {
+      has_match = search.trace(rank, size).payload.number_at(0, size) == word.number_at(0, size)
+      if has_match { break }
+    }
+
+    if not has_match { return false }
+  }
+
+  true
 }
 
 fn Finder.sighting_of(self, take reading: Reading) -> Sighting {

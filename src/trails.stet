@@ -10,6 +10,7 @@ import ./frame { Frame, PieceSize }
 import ./span { Span }
 import ./stream { StreamCode }
 import ./tally { Tally }
+import ./tracer { Tracer }
 
 // These limit the memory that's used. Forgetting a trail costs time, but changes no answer.
 const max_trails = 8
@@ -21,33 +22,29 @@ pub data Reading { content: Frame, blocks: List<Span> }
 pub type Trails {
   code: read StreamCode,
   piece_size: PieceSize,
-  capture: read Tally,
+  tally: read Tally,
   starts: [Size],
-  beams: List<Beam> = [],
+  kept: List<Tracer> = [],
 }
 
-pub fn Trails.new(
-  code: StreamCode,
-  piece_size: PieceSize,
-  capture: Tally,
-  starts: [Size],
-) -> Trails {
-  Trails { code, piece_size, capture, starts }
+pub fn Trails.new(code: StreamCode, piece_size: PieceSize, tally: Tally, starts: [Size]) -> Trails {
+  Trails { code, piece_size, tally, starts }
 }
 
 // Returns the readings whose first block starts here, cheapest first, up to any limit on their
 // slips. It's only fast if the starts are tried in order.
 pub fn Trails.readings_from(edit self, start: Size, max_slips: Int?) -> List<Reading> {
   block_count = @block_count()
-  @beams.retain(
-    trail => trail.reach() > start and trail.block_count() < max_packets_in_trail * block_count
+  @kept.retain(
+    trail => trail.beam.reach() > start
+      and trail.beam.block_count() < max_packets_in_trail * block_count
   )
 
-  var own = Beam.new(@code, @capture, start, @starts)
+  var own = Tracer.new(Beam.new(@code, @tally, start, @starts))
   for count in 1..block_count {
-    if own.count_readings(count, max_slips) == 0 { break }
-    for index in 0..@beams.size {
-      meeting = @beams[index].meeting_with(own) else continue
+    if own.beam.count_readings(count, max_slips) == 0 { break }
+    for index in 0..@kept.size {
+      meeting = @kept[index].beam.meeting_with(own.beam) else continue
       return @readings_along(index, meeting, edit own, max_slips)
     }
   }
@@ -57,12 +54,12 @@ pub fn Trails.readings_from(edit self, start: Size, max_slips: Int?) -> List<Rea
   readings
 }
 
-fn Trails.readings_of(self, edit own: Beam, max_slips: Int?) -> List<Reading> {
+fn Trails.readings_of(self, edit own: Tracer, max_slips: Int?) -> List<Reading> {
   var readings = List<Reading>()
-  for rank in 0..own.count_readings(@block_count(), max_slips) {
-    own.trace(rank, @block_count() * @code.block.payload_size)
-    content = Frame.from_payload(own.payload.bytes, @piece_size) else continue
-    readings.push(Reading { content, blocks: own.traced_blocks() })
+  for rank in 0..own.beam.count_readings(@block_count(), max_slips) {
+    whole = own.trace(rank, @block_count() * @code.block.payload_size)
+    content = Frame.from_payload(whole.payload.bytes, @piece_size) else continue
+    readings.push(Reading { content, blocks: whole.blocks() })
   }
 
   readings
@@ -73,34 +70,37 @@ fn Trails.readings_along(
   edit self,
   index: Size,
   meeting: Meeting,
-  edit own: Beam,
+  edit own: Tracer,
   max_slips: Int?,
 ) -> List<Reading> {
   per_block = @code.block.payload_size
-  end = meeting.block_count + @block_count() - own.block_count()
-  edit trail = @beams[index]
+  end = meeting.block_count + @block_count() - own.beam.block_count()
+  edit trail = @kept[index]
 
   var readings = List<Reading>()
-  for rank in 0..trail.count_readings(end, max_slips.map(limit => limit + meeting.extra_slips)) {
-    trail.trace(rank, end * per_block)
-    own.trace(trail.traced_rank(meeting.block_count), own.block_count() * per_block)
-    var payload = copy own.payload
-    payload.extend(trail.payload, meeting.block_count * per_block, end * per_block)
+  for rank in 0..trail.beam.count_readings(
+    end,
+    max_slips.map(limit => limit + meeting.extra_slips),
+  ) {
+    rest = trail.trace(rank, end * per_block)
+    head = own.trace(rest.rank_after(meeting.block_count), own.beam.block_count() * per_block)
+    var payload = copy head.payload
+    payload.extend(rest.payload, meeting.block_count * per_block, end * per_block)
 
     content = Frame.from_payload(payload.bytes, @piece_size) else continue
-    blocks = own.traced_blocks() + trail.traced_blocks()[meeting.block_count..]
+    blocks = head.blocks() + rest.blocks()[meeting.block_count..]
     readings.push(Reading { content, blocks })
   }
 
   readings
 }
 
-fn Trails.keep(edit self, take newest: Beam) {
-  if @beams.size == max_trails and @beams.find_min_by(trail => trail.reach()) is some(shortest) {
-    @beams.swap_remove(shortest)
+fn Trails.keep(edit self, take newest: Tracer) {
+  if @kept.size == max_trails and @kept.find_min_by(trail => trail.beam.reach()) is some(shortest) {
+    @kept.swap_remove(shortest)
   }
 
-  @beams.push(newest)
+  @kept.push(newest)
 }
 
 fn Trails.block_count(self) -> Size { frame.block_count(@piece_size, @code.block.payload_size) }
