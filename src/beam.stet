@@ -26,7 +26,7 @@ const max_extra_slips = 3
 const max_strain = 7
 
 // A reading gets to index `at` with this many slips. `previous` is the index of its last node.
-data Node { at: Size, slips: Int = 0, strain: Int = 0, previous: Size = 0 }
+pub data Node { at: Size, slips: Int = 0, strain: Int = 0, previous: Size = 0 }
 
 // The first node is the start, and those from `first_end` on are where the readings now end.
 pub type Beam {
@@ -56,19 +56,17 @@ pub fn Beam.block_count(self) -> Size { @layers.size }
 // About how far into the capture it has read.
 pub fn Beam.reach(self) -> Size { @nodes[@nodes.size - 1].at }
 
-// Reads on if need be, and returns how many readings there are of this many blocks. With a limit on
-// slips, it counts only those within it, and reads no further than they go.
-pub fn Beam.count_readings(edit self, block_count: Size, max_slips: Int? = none) -> Size {
+// Returns the slips that its best reading has needed so far, or none if no reading is left.
+pub fn Beam.fewest_slips(self) -> Int? { @nodes.get(@first_end)?.slips }
+
+// Reads on if need be, and returns how many readings there are of this many blocks.
+pub fn Beam.count_readings(edit self, block_count: Size) -> Size {
   while @layers.size < block_count {
-    if not (@nodes.get(@first_end) is some(best) and best.is_within(max_slips)) { return 0 }
+    if @fewest_slips() is none { return 0 }
     @advance()
   }
 
-  @ends_of(block_count).count(end => end.is_within(max_slips))
-}
-
-fn Node.is_within(self, max_slips: Int?) -> Bool {
-  if max_slips is some(limit) { @slips <= limit } else { true }
+  @ends_of(block_count).size
 }
 
 // Returns the last block of the reading that has this rank after this many blocks.
@@ -107,7 +105,8 @@ pub fn Beam.meeting_with(self, other: Beam) -> Meeting? {
   Meeting { block_count, extra_slips }
 }
 
-fn Beam.ends_of(self, block_count: Size) -> [Node] {
+// Returns where the readings of this many blocks end, by rank.
+pub fn Beam.ends_of(self, block_count: Size) -> [Node] {
   layer = @layers[block_count - 1]
   @nodes[layer.start..layer.end]
 }
@@ -118,7 +117,8 @@ fn Beam.block_before(self, node: Size) -> Span {
 
 type Kind = block | marker
 
-fn Beam.advance(edit self) {
+// Reads the next block or marker.
+pub fn Beam.advance(edit self) {
   kind = replace(edit @next, if @next is :block { :marker } else { :block })
   sent_size = if kind is :block { @code.block.size() } else { @code.marker.size() }
   first = replace(edit @first_end, @nodes.size)

@@ -14,7 +14,7 @@ import ./span { Span }
 import ./stream { StreamCode }
 import ./tally { Tally }
 import ./tracer { Tracer }
-import ./trails { Reading, Trails }
+import ./trails { Reading, Trails, unlimited_slips }
 
 // This many starts inside a found packet are nearly sure to be its own bytes, and following every
 // reading from each would be slow. They're still tried for one slip, or a flipped bit in a marker.
@@ -32,8 +32,7 @@ pub fn Finder.find(self) -> List<Sighting> {
   starts = @starts_in(tallied)
   var search = Trails.new(@code, @piece_size, tallied, starts), found = List<Sighting>()
   for index, start in starts {
-    is_crowded = found.last() is some(outer) and @is_crowded_inside(outer.span, starts[index..])
-    max_slips: Int? = if is_crowded { max_slips_in_crowd } else { none }
+    max_slips = @slips_allowed(found, starts[index..])
     for reading in take search.readings_from(start, max_slips) {
       sighting = @sighting_of(reading)
       if edit found.last() is some(last) and last.is_same_packet(sighting) {
@@ -47,12 +46,15 @@ pub fn Finder.find(self) -> List<Sighting> {
   found
 }
 
-// Whether the next few starts are all inside this packet. Those near its own start don't count,
-// since they may read it with fewer slips.
-fn Finder.is_crowded_inside(self, packet: Span, starts: [Size]) -> Bool {
-  starts.size >= crowd_size
-    and starts[0] >= packet.start + @code.marker.size() + sync_word.size
-    and starts[crowd_size - 1] < packet.end
+// Returns how many slips a reading may have from the first of these starts. There's only a limit in
+// a crowd, where the next few are all inside the last packet that was found. Those near its own
+// start don't count, since they may read it with fewer slips.
+fn Finder.slips_allowed(self, found: [Sighting], starts: [Size]) -> Int {
+  is_in_crowd = found.last() is some(outer)
+    and starts.size >= crowd_size
+    and starts[0] >= outer.span.start + @code.marker.size() + sync_word.size
+    and starts[crowd_size - 1] < outer.span.end
+  if is_in_crowd { max_slips_in_crowd } else { unlimited_slips }
 }
 
 // With a slip or two more, one packet can also be read from a nearby start, or to a nearby end. A

@@ -16,6 +16,9 @@ import ./tracer { Tracer }
 const max_trails = 8
 const max_packets_in_trail = 4
 
+// More slips than any reading has. It leaves room to add to.
+pub const unlimited_slips = 1 << 62
+
 // A reading that passes the packet's check.
 pub data Reading { content: Frame, blocks: List<Span> }
 
@@ -31,9 +34,9 @@ pub fn Trails.new(code: StreamCode, piece_size: PieceSize, tally: Tally, starts:
   Trails { code, piece_size, tally, starts }
 }
 
-// Returns the readings whose first block starts here, cheapest first, up to any limit on their
-// slips. It's only fast if the starts are tried in order.
-pub fn Trails.readings_from(edit self, start: Size, max_slips: Int?) -> List<Reading> {
+// Returns the readings whose first block starts here, cheapest first, with this many slips at
+// most. It's only fast if the starts are tried in order.
+pub fn Trails.readings_from(edit self, start: Size, max_slips: Int) -> List<Reading> {
   block_count = @block_count()
   @kept.retain(
     trail => trail.beam.reach() > start
@@ -42,7 +45,7 @@ pub fn Trails.readings_from(edit self, start: Size, max_slips: Int?) -> List<Rea
 
   var own = Tracer.new(Beam.new(@code, @tally, start, @starts))
   for count in 1..block_count {
-    if own.beam.count_readings(count, max_slips) == 0 { break }
+    if count_within(edit own.beam, count, max_slips) == 0 { break }
     for index in 0..@kept.size {
       meeting = @kept[index].beam.meeting_with(own.beam) else continue
       return @readings_along(index, meeting, edit own, max_slips)
@@ -54,9 +57,9 @@ pub fn Trails.readings_from(edit self, start: Size, max_slips: Int?) -> List<Rea
   readings
 }
 
-fn Trails.readings_of(self, edit own: Tracer, max_slips: Int?) -> List<Reading> {
+fn Trails.readings_of(self, edit own: Tracer, max_slips: Int) -> List<Reading> {
   var readings = List<Reading>()
-  for rank in 0..own.beam.count_readings(@block_count(), max_slips) {
+  for rank in 0..count_within(edit own.beam, @block_count(), max_slips) {
     whole = own.trace(rank, @block_count() * @code.block.payload_size)
     content = Frame.from_payload(whole.payload.bytes, @piece_size) else continue
     readings.push(Reading { content, blocks: whole.blocks() })
@@ -71,17 +74,14 @@ fn Trails.readings_along(
   index: Size,
   meeting: Meeting,
   edit own: Tracer,
-  max_slips: Int?,
+  max_slips: Int,
 ) -> List<Reading> {
   per_block = @code.block.payload_size
   end = meeting.block_count + @block_count() - own.beam.block_count()
   edit trail = @kept[index]
 
   var readings = List<Reading>()
-  for rank in 0..trail.beam.count_readings(
-    end,
-    max_slips.map(limit => limit + meeting.extra_slips),
-  ) {
+  for rank in 0..count_within(edit trail.beam, end, max_slips + meeting.extra_slips) {
     rest = trail.trace(rank, end * per_block)
     head = own.trace(rest.rank_after(meeting.block_count), own.beam.block_count() * per_block)
     var payload = copy head.payload
@@ -104,3 +104,14 @@ fn Trails.keep(edit self, take newest: Tracer) {
 }
 
 fn Trails.block_count(self) -> Size { frame.block_count(@piece_size, @code.block.payload_size) }
+
+// Counts a beam's readings of this many blocks that have `max_slips` at most. It reads on only as
+// far as those go.
+fn count_within(edit search: Beam, block_count: Size, max_slips: Int) -> Size {
+  while search.block_count() < block_count {
+    if not (search.fewest_slips() is some(slips) and slips <= max_slips) { return 0 }
+    search.advance()
+  }
+
+  search.ends_of(block_count).count(end => end.slips <= max_slips)
+}

@@ -28,7 +28,7 @@ test "each start gets the readings that it would get if it were tried alone" (se
   var together = Trails.new(code, piece.size, tallied, starts)
   for start in starts {
     var alone = Trails.new(code, piece.size, tallied, starts)
-    max_slips: Int? = if rng.below(2) == 0 { 2 } else { none }
+    max_slips = if rng.below(2) == 0 { 2 } else { unlimited_slips }
     expect together.readings_from(start, max_slips) == alone.readings_from(start, max_slips)
   }
 }
