@@ -14,7 +14,7 @@ import ./span { Span }
 import ./stream { StreamCode }
 import ./tally { Tally }
 import ./tracer { Tracer }
-import ./trails { Reading, Trails, unlimited_slips }
+import ./trails { CheckedReading, Trails, unlimited_slips }
 
 // This many starts inside a found packet are nearly sure to be its own bytes, and following every
 // reading from each would be slow. They're still tried for one slip, or a flipped bit in a marker.
@@ -88,8 +88,8 @@ fn Finder.opens_with(self, word: Packed, tallied: Tally, start: Size) -> Bool {
   true
 }
 
-fn Finder.sighting_of(self, take reading: Reading) -> Sighting {
-  Reading { content, blocks } = take reading
+fn Finder.sighting_of(self, take reading: CheckedReading) -> Sighting {
+  CheckedReading { content, blocks } = take reading
   first = @outer_marker(blocks[0].start, :before)
   last = @outer_marker(blocks[blocks.size - 1].end, :after)
 

@@ -10,7 +10,7 @@ import ./frame { Frame, PieceSize }
 import ./span { Span }
 import ./stream { StreamCode }
 import ./tally { Tally }
-import ./tracer { Tracer }
+import ./tracer { Trace, Tracer }
 
 // These limit the memory that's used. Forgetting a trail costs time, but changes no answer.
 const max_trails = 8
@@ -20,7 +20,7 @@ const max_packets_in_trail = 4
 pub const unlimited_slips = 1 << 62
 
 // A reading that passes the packet's check.
-pub data Reading { content: Frame, blocks: List<Span> }
+pub data CheckedReading { content: Frame, blocks: List<Span> }
 
 pub type Trails {
   code: read StreamCode,
@@ -36,7 +36,7 @@ pub fn Trails.new(code: StreamCode, piece_size: PieceSize, tally: Tally, starts:
 
 // Returns the readings whose first block starts here, cheapest first, with this many slips at
 // most. It's only fast if the starts are tried in order.
-pub fn Trails.readings_from(edit self, start: Size, max_slips: Int) -> List<Reading> {
+pub fn Trails.readings_from(edit self, start: Size, max_slips: Int) -> List<CheckedReading> {
   block_count = @block_count()
   @kept.retain(
     trail => trail.beam.reach() > start
@@ -52,47 +52,33 @@ pub fn Trails.readings_from(edit self, start: Size, max_slips: Int) -> List<Read
     }
   }
 
-  readings = @readings_of(edit own, max_slips)
+  readings = checked_readings(edit own, block_count, max_slips, whole => {
+    content = try Frame.from_payload(whole.payload.bytes, @piece_size)
+    CheckedReading { content, blocks: whole.blocks() }
+  })
+
   @keep(own)
   readings
 }
 
-fn Trails.readings_of(self, edit own: Tracer, max_slips: Int) -> List<Reading> {
-  var readings = List<Reading>()
-  for rank in 0..count_within(edit own.beam, @block_count(), max_slips) {
-    whole = own.trace(rank, @block_count() * @code.block.payload_size)
-    content = Frame.from_payload(whole.payload.bytes, @piece_size) else continue
-    readings.push(Reading { content, blocks: whole.blocks() })
-  }
-
-  readings
-}
-
-// Returns what `readings_of` would, for a beam that has met the trail with this index.
+// Finishes the readings of a beam that has met the trail with this index, from the trail's blocks.
 fn Trails.readings_along(
   edit self,
   index: Size,
   meeting: Meeting,
   edit own: Tracer,
   max_slips: Int,
-) -> List<Reading> {
+) -> List<CheckedReading> {
   per_block = @code.block.payload_size
-  end = meeting.block_count + @block_count() - own.beam.block_count()
-  edit trail = @kept[index]
-
-  var readings = List<Reading>()
-  for rank in 0..count_within(edit trail.beam, end, max_slips + meeting.extra_slips) {
-    rest = trail.trace(rank, end * per_block)
-    head = own.trace(rest.rank_after(meeting.block_count), own.beam.block_count() * per_block)
+  own_count = own.beam.block_count()
+  end = meeting.block_count + @block_count() - own_count
+  checked_readings(edit @kept[index], end, max_slips + meeting.extra_slips, rest => {
+    head = own.trace(rest.rank_after(meeting.block_count), own_count * per_block)
     var payload = copy head.payload
-    payload.extend(rest.payload, meeting.block_count * per_block, end * per_block)
-
-    content = Frame.from_payload(payload.bytes, @piece_size) else continue
-    blocks = head.blocks() + rest.blocks()[meeting.block_count..]
-    readings.push(Reading { content, blocks })
-  }
-
-  readings
+    payload.extend(rest.payload, meeting.block_count * per_block, rest.payload.size)
+    content = try Frame.from_payload(payload.bytes, @piece_size)
+    CheckedReading { content, blocks: head.blocks() + rest.blocks()[meeting.block_count..] }
+  })
 }
 
 fn Trails.keep(edit self, take newest: Tracer) {
@@ -104,6 +90,22 @@ fn Trails.keep(edit self, take newest: Tracer) {
 }
 
 fn Trails.block_count(self) -> Size { frame.block_count(@piece_size, @code.block.payload_size) }
+
+// Traces each reading of this many blocks that has `max_slips` at most, and keeps those that pass.
+fn checked_readings(
+  edit search: Tracer,
+  block_count: Size,
+  max_slips: Int,
+  check: fn(Trace) -> CheckedReading?,
+) -> List<CheckedReading> {
+  size = block_count * search.beam.code.block.payload_size
+  var readings = List<CheckedReading>()
+  for rank in 0..count_within(edit search.beam, block_count, max_slips) {
+    if check(search.trace(rank, size)) is some(reading) { readings.push(reading) }
+  }
+
+  readings
+}
 
 // Counts a beam's readings of this many blocks that have `max_slips` at most. It reads on only as
 // far as those go.
