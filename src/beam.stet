@@ -25,7 +25,7 @@ const max_extra_slips = 3
 // few slips close together, but not go far into noise.
 const max_strain = 7
 
-// A reading gets to index `at` with this many slips. `previous` is the index of its last node.
+// A reading gets to index `at` with this many slips. `previous` is the index of its node before.
 pub data Node { at: Size, slips: Int = 0, strain: Int = 0, previous: Size = 0 }
 
 // The first node is the start, and those from `first_end` on are where the readings now end.
@@ -75,7 +75,7 @@ pub fn Beam.last_block(self, block_count: Size, rank: Size) -> Span {
   Span { start: @nodes[end.previous].at, end: end.at }
 }
 
-// Returns the rank that such a reading had one block earlier.
+// Returns a reading's rank one block earlier, given its rank after this many.
 pub fn Beam.earlier_rank(self, block_count: Size, rank: Size) -> Size {
   require block_count >= 2
 
@@ -111,10 +111,6 @@ pub fn Beam.ends_of(self, block_count: Size) -> [Node] {
   @nodes[layer.start..layer.end]
 }
 
-fn Beam.block_before(self, node: Size) -> Span {
-  Span { start: @nodes[@nodes[node].previous].at, end: @nodes[node].at }
-}
-
 type Kind = block | marker
 
 // Reads the next block or marker.
@@ -145,9 +141,9 @@ pub fn Beam.advance(edit self) {
 
 // Returns none for a block that can't be repaired, or for bits that aren't all in the capture.
 fn Beam.slips_in(self, kind: Kind, start: Size, size: Size) -> Int? {
-  if start + size > @tally.bits.size { return none }
+  if start + size > @tally.packed.size { return none }
   if kind is :marker {
-    return @code.marker.slips_to(@tally.bits.number_at(start, size), size)
+    return @code.marker.slips_to(@tally.packed.number_at(start, size), size)
   }
 
   repair = @tally.repair_of(Span { start, end: start + size }) catch _ { return none }

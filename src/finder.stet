@@ -1,7 +1,30 @@
 // Finds a capture's packets, and lists their repairs.
 //
 // Each place where a packet could start is tried by itself, so nothing around a packet can hide it,
-// not even another packet that overlaps it.
+// not even another packet that overlaps it. These steps lead from bits to packets:
+//
+// 1. The *opening* is the bits that every packet's blocks begin with. One quick pass lists the
+//    places that are within a few slips of it (opening.stet).
+// 2. Such a place is a *start* if the sync word can really be read from it (`starts_in`).
+// 3. From each start, a *beam* follows the few cheapest readings, a block at a time (beam.stet). It
+//    repairs blocks with the *tally*, which has running totals for the capture (tally.stet).
+// 4. A finished beam is kept as a *trail*. A later beam that meets one takes the rest of its blocks
+//    from there (trails.stet).
+// 5. Each reading of a whole packet is *traced* back for its payload (tracer.stet), which has to
+//    pass the frame's check (frame.stet).
+// 6. One that passes gets its outer markers and its repairs, and is then a *sighting*. If a packet
+//    is sighted twice, the fewer slips win. assembly.stet makes messages of the sightings.
+//
+// These limits can change an answer. None loses a packet with one slip or one flipped marker bit.
+//
+//   opening.stet  `Opening.max_slips`, `max_opening_size`, and leaving out echoes
+//   beam.stet     `max_readings`, `max_extra_slips`, `max_strain`, `relief`, and keeping just one
+//                 of two readings that have met
+//   slip.stet     `max_size_change`
+//   this file     `crowd_size` and `max_slips_in_crowd`
+//
+// The tally, the trails with their two limits, and the trace that a tracer keeps only save time or
+// memory. Each has a test that it changes no answer.
 
 import ./beam { Beam }
 import ./bit_list

@@ -24,18 +24,31 @@ data Totals { ones: Int, indexes: Int }
 // The first bit is the least significant.
 data Word { bits: u64, before: Totals }
 
-pub type Tally { code: BlockCode, capture: [Bool], pub readonly bits: Packed, words: List<Word> }
+// It keeps the capture in three shapes, since each is quick for one job. The two that it owns take
+// half a byte for each bit.
+pub type Tally {
+  code: BlockCode,
+
+  // The caller's own bits, since the block code's checks take a slice of those.
+  capture: [Bool],
+
+  // Eight to a byte, as in a frame, to copy a run of payload or read a marker in one go.
+  pub readonly packed: Packed,
+
+  // Sixty-four to a word, beside the totals so far, to add up the ones before any index.
+  words: List<Word>,
+}
 
 pub fn Tally.new(code: BlockCode, capture: [Bool]) -> Tally {
-  bits = Packed.of(capture)
+  packed = Packed.of(capture)
   var words = List<Word>(), before = Totals { ones: 0, indexes: 0 }
   for start in 0..=capture.size by word_size {
-    word = bits.bytes[start / 8..].load_le64_padded().swap_bytes().reverse_bits()
+    word = packed.bytes[start / 8..].load_le64_padded().swap_bytes().reverse_bits()
     words.push(Word { bits: word, before })
     before = before.after(word, start)
   }
 
-  Tally { code, capture, bits, words }
+  Tally { code, capture, packed, words }
 }
 
 // Returns the repair that `BlockCode.decode` would make to these bits, or fails if it would.
@@ -72,7 +85,7 @@ fn Tally.copy_run(self, first: Size, repair: Slip?, run: Span, edit payload: Pac
   var start = first + run.start, end = first + run.end
   if repair is some(slip) and slip.at < run.end {
     if slip.at >= run.start {
-      payload.extend(@bits, start, first + slip.at)
+      payload.extend(@packed, start, first + slip.at)
       if slip.kind is :dropped { payload.push(slip.bit) }
       start = first + slip.at + Int(slip.kind is :dropped)
     }
@@ -82,7 +95,7 @@ fn Tally.copy_run(self, first: Size, repair: Slip?, run: Span, edit payload: Pac
     end += shift
   }
 
-  payload.extend(@bits, start, end)
+  payload.extend(@packed, start, end)
 }
 
 fn Tally.slip_in(self, extent: Span, kind: SlipKind) -> Slip? {
