@@ -20,10 +20,15 @@
 - If any best reading skips bits, or two of them count different numbers of blocks, the stretch is lost between the nearest block starts that they all share. So it takes in the marker before the next block. In a stream that repeats and mimics its own marker, they may share none.
 - A block beside a lost stretch is uncertain, even if it's intact. So is a repaired block beside a marker with more than one slip.
 - A report takes its spans and repairs from one of the best readings, and that reading's markers decide whether a block is beside a garbled one. So a slip on each side of a marker can be reported as one garbled marker.
+- A block that an intact row puts in doubt has its own payload as its first candidate, and then those of the rows' blocks that overlap it, each once. Rows of its own way up come first. This doubt doesn't spread to its neighbors.
+- An uncertain block's span covers those of all the best readings. No repairs are listed for it, or for the markers beside it.
+- A stream is inverted only if it costs less with every bit flipped, however narrowly. Spans and repairs still count the received bits, but payloads, candidates and the bit in a repair are the sender's way up.
+- In a tie, the best readings of both ways up are lined up together. A block that's certain both ways, with the same payload, has the span and repair of the bits as they arrived. Any other has the candidates of both ways.
 - An empty payload is an empty stream. An empty message of bytes takes one block.
 - A block holds at most 2^31 bits of payload, which keeps its sum of positions within 64 bits.
 - A marker needs both a 0 and a 1.
 - A packet is found however damaged its first and last markers are. Its span takes in the bits that are the fewest slips from those markers, which may be no bits at all.
 - Found packets' spans can overlap, as when a dropout leaves two packets with one marker between them.
-- A packet that starts inside a found one, before four or more other places in that one that read as the sync word, is only found if its blocks and the markers between them need two slips at most.
+- Where README.md allows two slips to a packet that starts inside another, those in its first and last markers don't count. The limit only applies if the other packet was found.
+- A message's packets are listed in the capture's order, with any repeats. Its rebuilt pieces are listed lowest first, and the leftovers are in order.
 - A packet that a delivered message wouldn't have been sent in isn't listed with it, even if it has that message's number, length and check. It counts as another message's.

@@ -7,7 +7,8 @@ test "a message survives two slips" {
   line.insert(20, true)
 
   decoded = code.decode(line)
-  expect decoded.repairs.size == 2
+  expect decoded.repairs.map(repair => "{repair}")
+    == ["extra 1 at bit 20, in a block", "dropped 0 before bit 99, in a block"]
   expect code.bytes_of(decoded).utf8_lossy() == "Meet me at nine."
 }
 
