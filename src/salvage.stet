@@ -50,7 +50,6 @@ fn candidates_for(
   own_bits = ways[0].received[found.span.start..found.span.end]
   var candidates = Candidates { code: ways[0].code, payloads: [found.payload], seen: [own_bits] }
   for n, way in ways {
-    invariant candidates.code == ways[0].code and candidates.payloads.has(found.payload)
     invariant every done in 0..n {
       lists_row_payloads(ways[done], found.span, candidates.payloads)
     }
@@ -87,10 +86,6 @@ fn Candidates.add_rows(edit self, way: Reader, row_blocks: [Bool], extent: Span)
     // No row block has been missed so far, since any that was skipped had its payload listed.
     invariant every earlier in 0..start {
       if overlaps_row_block(way, extent, earlier) { @payloads.has(payload_from(way, earlier)) }
-    }
-
-    invariant every bits in @seen {
-      if @code.is_block(bits) { @payloads.has(@code.payload_of(bits)) }
     }
 
     if not row_blocks[start] { continue }
